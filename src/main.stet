@@ -1,0 +1,29 @@
+// stalls SCRIPT
+//
+// Reads a script of what each side of a connection sends, and reports any mistake in it.
+import cli
+import io
+import script
+import system
+
+// Finds where held-back writes and delayed acknowledgments wait for each other.
+data Options {
+  script: cli.FileOrDash,  // what each side sends, or - for standard input
+}
+
+Options is cli.Cli { script as "SCRIPT" }
+
+// Prints the message on standard error, with any control characters escaped, and returns the code.
+fn report_error(exit_code: u8, message: Str) -> u8 {
+  io.report(exit_code, "stalls: {system.unquoted_line(message)}")
+}
+
+fn main() -> u8 {
+  options = cli.read<Options>("stalls") catch e { return cli.report(e) }
+  source = io.reader_or_stdin(options.script.path()).read_all() catch e {
+    return report_error(2, "{e}")
+  }
+
+  _ = script.parse(source) catch e { return report_error(2, "line {e.line}: {e.problem.message}") }
+  0
+}

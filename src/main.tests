@@ -1,0 +1,22 @@
+// These tests run the real main on a simulated machine.
+import server/scenarios { CommandResult, run_command }
+
+// Runs a test's commands on a machine whose file "script" has this text.
+fn with_script(text: Str, scene: fn()) {
+  scenarios.run(main, autostart: false, files: [("script", text)], scene)
+}
+
+test "a script that can't be read or has a mistake exits with 2" with scenarios {
+  with_script("latency 5\nclient write 0\n", () => {
+    mistake = CommandResult {
+      exit_code: 2,
+      stderr: "stalls: line 2: the number has to be at least 1\n",
+    }
+
+    expect run_command("script") == mistake
+    expect run_command("-", input: "\nsegment 0") == mistake
+    expect run_command("x")
+      == CommandResult { exit_code: 2, stderr: "stalls: \"x\": no such file or folder\n" }
+    expect run_command("").exit_code == 2
+  })
+}

@@ -1,0 +1,111 @@
+// What each side of a connection does, and how to read that from the developer's text.
+pub module
+
+const byte_order_mark = "\u{feff}"
+
+pub type Positive = Int where it >= 1
+pub type NonNegative = Int where it >= 0
+
+pub type Side = client | server
+
+pub table Side.peer(self) -> Side {
+  :client => :server
+  :server => :client
+}
+
+pub type Action =
+  | write(bytes: Positive)
+  | read(bytes: Positive)  // blocks until that many unread bytes have arrived
+  | wait(ms: NonNegative)
+
+pub data Step { line: Int, action: Action }
+
+// One side's socket options, and the steps that it takes in order.
+pub data Plan { nagle: Bool = true, ack_delay: NonNegative = 200, steps: List<Step> = [] }
+
+pub data Script {
+  segment_size: Positive = 1460,
+  latency: Positive = 1,  // one way, in milliseconds
+  client: Plan = Plan {},
+  server: Plan = Plan {},
+}
+
+pub fn Script.plan(self, side: Side) -> edit Plan {
+  match side {
+    :client => @client
+    :server => @server
+  }
+}
+
+pub table Problem | message: Str {
+  not_utf8        | "the text isn't UTF-8"
+  unknown_word    | "expected write, read, wait, segment, latency, nagle or ack-delay"
+  not_one_value   | "expected exactly one value, as in `client write 100` or `nagle off`"
+  needs_side      | "a step has to begin with client or server"
+  has_side        | "segment and latency are the same for both sides, so they take no side"
+  late_setting    | "a setting lasts for the whole run, so it has to come before the first step"
+  not_on_or_off   | "expected on or off"
+  not_a_number    | "expected a whole number of bytes or milliseconds, in digits alone"
+  zero            | "the number has to be at least 1"
+  too_large       | "the number doesn't fit in 63 bits"
+}
+
+pub data BadLine { line: Int, problem: Problem }
+
+pub fn parse(source: [u8]) -> Script fails BadLine {
+  var script = Script {}, line = 0
+  for bytes in (source.strip_prefix(byte_order_mark) else source).split('\n') {
+    line += 1
+    script.add_line(line, bytes.cut('#').0) catch problem { fail BadLine { line, problem } }
+  }
+
+  script
+}
+
+fn Script.add_line(edit self, line: Int, bytes: [u8]) {
+  text = bytes.utf8() else fail Problem.not_utf8
+  words = text.words().list()
+  first = words.first() else return
+  side = Side.from_name(first)
+  [word, value] = words[if side is none { 0 } else { 1 }..] else fail Problem.not_one_value
+  match word {
+    "write" => @add_step(side, Step { line, action: :write(positive(value)) })
+    "read" => @add_step(side, Step { line, action: :read(positive(value)) })
+    "wait" => @add_step(side, Step { line, action: :wait(number(value)) })
+    else => @set(side, word, value)
+  }
+}
+
+fn Script.add_step(edit self, side: Side?, step: Step) {
+  @plan(side else fail Problem.needs_side).steps.push(step)
+}
+
+// An option that names no side is for both.
+fn Script.set(edit self, side: Side?, word: Str, value: Str) {
+  sides = Side.all.filter(one => side is none or side == one)
+  match word {
+    "segment" | "latency" if side is not none => fail Problem.has_side
+    "segment" => @segment_size = positive(value)
+    "latency" => @latency = positive(value)
+    "nagle" => for one in sides { @plan(one).nagle = is_on(value) }
+    "ack-delay" => for one in sides { @plan(one).ack_delay = number(value) }
+    else => fail Problem.unknown_word
+  }
+
+  if @client.steps.size + @server.steps.size > 0 { fail Problem.late_setting }
+}
+
+fn number(word: Str) -> NonNegative {
+  if not word.bytes.all(byte => byte.is_digit()) { fail Problem.not_a_number }
+  NonNegative.of(word.to_int() else fail Problem.too_large) else panic("digits have no sign")
+}
+
+fn positive(word: Str) -> Positive { Positive.of(number(word)) else fail Problem.zero }
+
+fn is_on(word: Str) -> Bool {
+  match word {
+    "on" => true
+    "off" => false
+    else => fail Problem.not_on_or_off
+  }
+}

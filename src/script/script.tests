@@ -1,0 +1,78 @@
+const every_kind_of_line = """
+  # A comment.
+  segment 500
+  latency 7   # one way
+  nagle off
+  server nagle on
+  ack-delay 40
+  client ack-delay 0
+
+  client write 100
+  server read 100
+    client wait 0
+  """
+
+test "every kind of line is read" {
+  expect parse(every_kind_of_line) == Script {
+    segment_size: 500,
+    latency: 7,
+    client: Plan {
+      nagle: false,
+      ack_delay: 0,
+      steps: [Step { line: 9, action: :write(100) }, Step { line: 11, action: :wait(0) }],
+    },
+    server: Plan { nagle: true, ack_delay: 40, steps: [Step { line: 10, action: :read(100) }] },
+  }
+}
+
+test "what a script leaves out has a default" {
+  plan = Plan { nagle: true, ack_delay: 200, steps: [] }
+  expect parse("") == Script { segment_size: 1460, latency: 1, client: plan, server: plan }
+}
+
+test "the last setting wins" {
+  expect parse("client nagle off\nnagle on").client.nagle
+  expect parse("latency 3\nlatency 4").latency == 4
+}
+
+test "a file from a Windows editor is read" {
+  expect parse("\u{feff}latency 3\r\nclient\twrite 1\r\n") == parse("latency 3\nclient write 1")
+}
+
+fn mistake_in(source: [u8]) -> BadLine? {
+  _ = parse(source) catch e { return e }
+  none
+}
+
+test "a mistake is reported with its line" {
+  (text, problem) = each(
+    ("client send 5", Problem.unknown_word),
+    ("client", Problem.not_one_value),
+    ("client write", Problem.not_one_value),
+    ("client write 5 6", Problem.not_one_value),
+    ("write 5", Problem.needs_side),
+    ("server segment 5", Problem.has_side),
+    ("client latency 5", Problem.has_side),
+    ("nagle yes", Problem.not_on_or_off),
+    ("client wait 200ms", Problem.not_a_number),
+    ("client wait -1", Problem.not_a_number),
+    ("client write 0", Problem.zero),
+    ("client read 0", Problem.zero),
+    ("segment 0", Problem.zero),
+    ("latency 0", Problem.zero),
+    ("client write 9223372036854775808", Problem.too_large),
+  )
+  expect mistake_in("# first\n\n{text}\n") == BadLine { line: 3, problem }
+}
+
+expect parse("server wait 1\nclient nagle off") fails BadLine { line: 2, problem: :late_setting }
+expect parse([0xff]) fails BadLine { line: 1, problem: :not_utf8 }
+
+test "damaged text is read or refused" (position: u16, new_byte: u8?) {
+  var source = copy every_kind_of_line.bytes
+  index = Int(position) % source.size
+  if new_byte is some(byte) { source[index] = byte } else { source.truncate(index) }
+  if mistake_in(source) is some(mistake) {
+    expect 1 <= mistake.line <= source.count(byte => byte == '\n') + 1
+  }
+}
