@@ -1,0 +1,174 @@
+// One direction of a connection: the sender's buffer, the data on the wire, the receiver's delayed
+// acknowledgment, and the acknowledgments on their way back. A byte is known by its offset in the
+// stream, and a time is in milliseconds from the start of the run.
+pub module
+
+import script { NonNegative, Positive }
+
+pub data Rules {
+  segment_size: Positive,
+  latency: Positive,
+  nagle: Bool,             // the sender's
+  ack_delay: NonNegative,  // the receiver's
+}
+
+// How many bytes of the stream have reached each stage.
+pub data Progress {
+  written: NonNegative = 0,
+  sent: NonNegative = 0,
+  delivered: NonNegative = 0,
+  ack_sent: NonNegative = 0,
+  acked: NonNegative = 0,
+  ack_held_since: NonNegative = 0,  // means nothing unless an acknowledgment is held
+}
+
+pub fn Progress.held_bytes(self) -> Int { @written - @sent }
+pub fn Progress.holds_ack(self) -> Bool { @ack_sent < @delivered }
+pub fn Progress.has_data_in_flight(self) -> Bool { @delivered < @sent }
+pub fn Progress.has_ack_in_flight(self) -> Bool { @acked < @ack_sent }
+
+// Nagle's rule. A full segment may always go, but a short one waits until all that was sent before
+// it has been acknowledged.
+pub fn Rules.lets_data_go(self, progress: Progress) -> Bool {
+  held = progress.held_bytes()
+  held >= @segment_size or (held > 0 and (not @nagle or progress.acked == progress.sent))
+}
+
+pub fn Rules.lets_ack_go(self, progress: Progress, now: NonNegative) -> Bool {
+  progress.holds_ack() and now - progress.ack_held_since >= @ack_delay
+}
+
+// Segments of one size that were sent together, with the bytes `start..end`. Keeping them as one
+// value makes a write of any size cost the same.
+pub data Burst { sent_at: NonNegative, start: NonNegative, end: NonNegative, size: Positive }
+  where size <= end - start
+
+pub fn Burst.segments(self) -> Int { (@end - @start) / @size }
+
+data Ack { sent_at: NonNegative, through: NonNegative }
+
+// The run's bytes or milliseconds don't fit in an Int.
+pub data TooLarge {}
+
+// The offset that follows the first `count` bursts.
+spec fn end_of(bursts: [Burst], count: Int) -> Int {
+  if 1 <= count <= bursts.size { bursts[count - 1].end } else { 0 }
+}
+
+pub type Flow {
+  pub readonly rules: Rules,
+  pub readonly progress: Progress = Progress {},
+  bursts: List<Burst> = [],  // all that were ever sent
+  bursts_arrived: Size = 0,
+  acks: Deque<Ack> = Deque(),  // those in flight
+}
+  claim @progress.acked
+    <= @progress.ack_sent
+    <= @progress.delivered
+    <= @progress.sent
+    <= @progress.written
+
+  // What was sent covers the stream with no gap and no repeat, and is delivered from the front.
+  claim every i, burst in @bursts {
+    burst.start == end_of(@bursts, i) and burst.end <= @progress.sent
+  }
+  claim @progress.sent == end_of(@bursts, @bursts.size)
+  claim @bursts_arrived <= @bursts.size and @progress.delivered == end_of(@bursts, @bursts_arrived)
+
+  // The sender is never told of bytes that the receiver didn't acknowledge, and is told of all that
+  // it did.
+  claim every i in 0..@acks.size {
+    @progress.acked < @acks[i].through <= @progress.ack_sent
+      and every j in i + 1..@acks.size { @acks[i].through < @acks[j].through }
+  }
+  claim @progress.ack_sent
+    == if @acks.size == 0 { @progress.acked } else { @acks[@acks.size - 1].through }
+
+  // While small writes are held back, at most one short segment is unacknowledged.
+  claim every burst in @bursts {
+    if burst.size != @rules.segment_size {
+      burst.end - burst.start == burst.size < @rules.segment_size
+    }
+  }
+  claim if @rules.nagle {
+    @bursts.count(burst => burst.size < @rules.segment_size and burst.end > @progress.acked) <= 1
+  }
+
+pub fn Flow.new(rules: Rules) -> Flow { Flow { rules } }
+
+pub fn Flow.write(edit self, bytes: Positive) fails TooLarge {
+  claim if succeeds { @progress.written == old @progress.written + bytes }
+
+  @progress.written = @progress.written.checked_add(bytes) else fail TooLarge {}
+}
+
+// Sends all the full segments that are held, or else the short one if it may go.
+pub fn Flow.send(edit self, now: NonNegative) -> Burst? {
+  if not @rules.lets_data_go(@progress) { return none }
+  held = @progress.held_bytes()
+  size = min(held, @rules.segment_size)
+  burst = Burst { sent_at: now, start: @progress.sent, end: @progress.written - held % size, size }
+  @bursts.push(burst)
+  @progress.sent = burst.end
+  burst
+}
+
+// Hands the receiver the next burst, if it has arrived. Every second segment is acknowledged at
+// once, and the acknowledgment of an odd one at the end is held.
+pub fn Flow.deliver(edit self, now: NonNegative) -> Burst? {
+  // The receiver gets just the bytes that follow those it has.
+  claim if result is some(burst) {
+    burst.start == old @progress.delivered and @progress.delivered == burst.end
+  } else {
+    @progress == old @progress
+  }
+
+  burst = try @bursts.get(@bursts_arrived)
+  if now - burst.sent_at < @rules.latency { return none }
+  is_paired = (burst.segments() % 2 == 1) == @progress.holds_ack()
+  @bursts_arrived += 1
+  @progress.delivered = burst.end
+  @progress.ack_held_since = now
+  @acknowledge_through(if is_paired { burst.end } else { burst.end - burst.size }, now)
+  burst
+}
+
+// Sends the acknowledgment that the receiver holds, if there is one.
+pub fn Flow.acknowledge(edit self, now: NonNegative) {
+  @acknowledge_through(@progress.delivered, now)
+}
+
+fn Flow.acknowledge_through(edit self, through: NonNegative, now: NonNegative) {
+  require through <= @progress.delivered
+
+  if through <= @progress.ack_sent { return }
+  @acks.push_back(Ack { sent_at: now, through })
+  @progress.ack_sent = through
+}
+
+// Hands the sender the next acknowledgment, or returns false if none has arrived.
+pub fn Flow.take_ack(edit self, now: NonNegative) -> Bool {
+  ack = @acks.first() else return false
+  if now - ack.sent_at < @rules.latency { return false }
+  @progress.acked = ack.through
+  @acks.pop_front()
+  true
+}
+
+// Returns how long it is from `now` until something arrives or the held acknowledgment is due, or
+// none if nothing is on its way.
+pub fn Flow.time_to_next_event(self, now: NonNegative) -> Int? {
+  data = @bursts.get(@bursts_arrived).map(burst => @rules.latency - (now - burst.sent_at))
+  ack = @acks.first().map(first => @rules.latency - (now - first.sent_at))
+  timer: Int? = if @progress.holds_ack() {
+    @rules.ack_delay - (now - @progress.ack_held_since)
+  } else {
+    none
+  }
+
+  sooner(sooner(data, ack), timer)
+}
+
+internal fn sooner(first: Int?, second: Int?) -> Int? {
+  if first is some(a) and second is some(b) { min(a, b) } else { first else second }
+}
