@@ -1,0 +1,93 @@
+// Runs both ends of a script, and records what each does and holds in every millisecond.
+pub module
+
+import script { NonNegative, Script, Side }
+import ./endpoint { Endpoint, Event, Outcome, Write }
+import ./flow { Progress, Rules, TooLarge, sooner }
+
+// What one end did in a frame, and how that left the stream that it sends.
+pub data Activity { events: List<Event> = [], progress: Progress }
+
+// The milliseconds `start..end`: either a single one, or a stretch in which nothing happens.
+pub data Frame { start: NonNegative, end: NonNegative, client: Activity, server: Activity }
+  where start < end
+
+pub fn Frame.activity(self, side: Side) -> read Activity {
+  match side {
+    :client => @client
+    :server => @server
+  }
+}
+
+// What's known of one end for the run as a whole.
+pub data Account { rules: Rules, writes: List<Write>, outcome: Outcome }
+
+pub type Run {
+  pub readonly client: Account,
+  pub readonly server: Account,
+  pub readonly frames: List<Frame>,
+}
+  claim @frames.size > 0
+
+pub fn Run.account(self, side: Side) -> read Account {
+  match side {
+    :client => @client
+    :server => @server
+  }
+}
+
+pub fn Run.last_frame(self) -> read Frame { @frames[@frames.size - 1] }
+
+// In milliseconds.
+pub fn Run.length(self) -> NonNegative { @last_frame().end }
+
+fn rules_for(script: Script, sender: Side) -> Rules {
+  Rules {
+    segment_size: script.segment_size,
+    latency: script.latency,
+    nagle: script.plan(sender).nagle,
+    ack_delay: script.plan(sender.peer()).ack_delay,
+  }
+}
+
+// Runs until nothing more can happen. A millisecond in which nothing arrives, wakes or is due is
+// the same as the one before it, so those are recorded together.
+pub fn run(script: Script) -> Run fails TooLarge {
+  var client = Endpoint(rules_for(script, :client), script.client.steps)
+  var server = Endpoint(rules_for(script, :server), script.server.steps)
+  var frames = List<Frame>(), now: NonNegative = 0
+  loop {
+    // The latency is at least a millisecond, so it doesn't matter which end goes first.
+    client_events = client.act(edit server.outgoing, now)
+    server_events = server.act(edit client.outgoing, now)
+    quiet_from = later(now, 1)
+    frames.push(Frame {
+      start: now,
+      end: quiet_from,
+      client: Activity { events: client_events, progress: client.outgoing.progress },
+      server: Activity { events: server_events, progress: server.outgoing.progress },
+    })
+
+    gap = sooner(client.time_to_next_event(now), server.time_to_next_event(now)) else break
+    if gap < 1 { panic("an end left something undone that was due") }
+    now = later(now, gap)
+    if quiet_from < now {
+      frames.push(Frame {
+        start: quiet_from,
+        end: now,
+        client: Activity { progress: client.outgoing.progress },
+        server: Activity { progress: server.outgoing.progress },
+      })
+    }
+  }
+
+  Run { client: account(client, server), server: account(server, client), frames }
+}
+
+fn later(now: NonNegative, ms: NonNegative) -> NonNegative {
+  now.checked_add(ms) else fail TooLarge {}
+}
+
+fn account(end: Endpoint, peer: Endpoint) -> Account {
+  Account { rules: end.outgoing.rules, writes: end.writes, outcome: end.outcome(peer.outgoing) }
+}

@@ -1,0 +1,82 @@
+import script { parse }
+
+const write_write_read = """
+  latency 5
+  client write 100
+  client write 50
+  server read 150
+  server write 400
+  client read 400
+  """
+
+// When the side sent data, and how many bytes.
+fn sends(text: Str, side: Side) -> List<(Int, Int)> {
+  var found = List<(Int, Int)>()
+  for frame in run(parse(text)).frames {
+    for event in frame.activity(side).events {
+      if event is :sent(burst) { found.push((frame.start, burst.end - burst.start)) }
+    }
+  }
+
+  found
+}
+
+test "a second small write waits out the peer's acknowledgment delay" {
+  expect sends(write_write_read, :client) == [(0, 100), (210, 50)]
+  expect sends(write_write_read, :server) == [(215, 400)]
+
+  whole = run(parse(write_write_read))
+  expect whole.client.outcome == :finished(220) and whole.server.outcome == :finished(215)
+
+  // The run goes on until the client's own delayed acknowledgment arrives, at 425.
+  expect whole.length() == 426
+}
+
+test "each side's options govern its own socket" {
+  (setting, second_send) = each(
+    ("client nagle off", 0),
+    ("server nagle off", 210),
+    ("server ack-delay 40", 50),
+    ("server ack-delay 0", 10),
+    ("client ack-delay 40", 210),
+  )
+  expect sends("{setting}\n{write_write_read}", :client) == [(0, 100), (second_send, 50)]
+}
+
+test "a reply carries the held acknowledgment" {
+  text = "client write 1\nclient write 2\nserver read 1\nserver wait 30\nserver write 1"
+  expect sends(text, :client) == [(0, 1), (32, 2)]
+}
+
+test "writes that fill a segment release it" {
+  text = "segment 10\nclient write 1\nclient write 4\nclient wait 20\nclient write 6"
+  expect sends(text, :client) == [(0, 1), (20, 10)]
+}
+
+test "a read that nothing will satisfy ends the run" {
+  stuck = run(parse("client write 30\nclient read 5\nserver read 10\nserver read 25"))
+  expect stuck.client.outcome == :still_reading(2, 5)
+  expect stuck.server.outcome == :still_reading(4, 5)
+}
+
+test "a script with no steps lasts one millisecond" { expect run(parse("")).length() == 1 }
+
+test "huge writes and waits cost no more than small ones" {
+  huge = run(parse("segment 1\nclient write 9223372036854775807\nserver wait 9223372036854775806"))
+  expect huge.length() == Int.max_value()
+  expect huge.last_frame().client.progress.acked == Int.max_value()
+}
+
+test "a run that's too large to count is refused" {
+  most = Int.max_value()
+  script = parse(
+    each(
+      "client write {most}\nclient write 1",
+      "client wait {most}",
+      "client wait 2\nclient wait {most}",
+      "latency {most}\nclient wait 2\nclient write 1",
+      "ack-delay {most}\nclient write 1",
+    )
+  )
+  expect run(script) fails TooLarge {}
+}
