@@ -1,0 +1,60 @@
+// These tests give the same generated script to the program's layers and to the plain model.
+import script { Side, parse }
+import simulator { Activity }
+import ./model { Host, Scenario }
+
+fn segments_sent(activity: Activity) -> List<Int> {
+  activity.events.flat_map(event => match event {
+    :sent(burst) => List.filled(burst.segments(), Int(burst.size))
+    else => List<Int>()
+  })
+}
+
+fn expect_same(activity: Activity, host: Host, peer: Host) {
+  progress = activity.progress
+  expect segments_sent(activity) == host.sent_now.filter(size => size > 0)
+  expect activity.events.any(event => event is :sent(_) | :sent_ack(_)) == (host.sent_now.size > 0)
+  expect progress.written == host.written
+  expect progress.held_bytes() == host.buffer.size
+  expect progress.sent - progress.acked == host.unacked.sum(segment => segment.size)
+  expect progress.delivered == peer.received.size
+  expect progress.holds_ack() == (peer.ack_due is not none)
+}
+
+test "every millisecond of a run is as in the model" (scenario: Scenario) {
+  history = scenario.play()
+  run = simulator.run(parse(scenario.script_text()))
+  expect run.length() == history.size
+  for frame in run.frames {
+    for [client, server] in history[frame.start..frame.end] {
+      expect_same(frame.client, client, server)
+      expect_same(frame.server, server, client)
+    }
+  }
+
+  for index, side in Side.all {
+    has_finished = history[history.size - 1][index].steps_done == scenario.parties[index].steps.size
+    expect (run.account(side).outcome is :finished(_)) == has_finished
+  }
+}
+
+test "the recorded arrivals hold each written byte once, in order" (scenario: Scenario) {
+  run = simulator.run(parse(scenario.script_text()))
+  side = each(Side.all)
+  var written = List<Int>(), arrived = List<Int>()
+  for frame in run.frames {
+    for event in frame.activity(side).events {
+      if event is :wrote(_, bytes) {
+        for _ in 0..bytes { written.push(written.size) }
+      }
+    }
+
+    for event in frame.activity(side.peer()).events {
+      if event is :received(burst) {
+        for offset in burst.start..burst.end { arrived.push(offset) }
+      }
+    }
+  }
+
+  expect arrived == written
+}

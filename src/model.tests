@@ -1,0 +1,117 @@
+// A slow, plain version of the connection, to test the real one against. It visits every
+// millisecond and moves numbered bytes one segment at a time, and shares no code with the program.
+
+type Bytes = Int where 1 <= it <= 14
+type Millis = Int where 0 <= it <= 12
+type SegmentSize = Int where 1 <= it <= 5
+type Latency = Int where 1 <= it <= 4
+
+pub type Step = write(Bytes) | read(Bytes) | wait(Millis)
+pub data Party { nagle: Bool, ack_delay: Millis, steps: List<Step> }
+pub data Scenario { segment_size: SegmentSize, latency: Latency, parties: [Party; 2] }
+
+pub const names = ["client", "server"]
+
+pub fn Scenario.script_text(self) -> Text {
+  var settings = "segment {@segment_size}\nlatency {@latency}\n", steps = ""
+  for index, party in @parties {
+    name = names[index]
+    settings.add("{name} nagle {if party.nagle { "on" } else { "off" }}\n")
+    settings.add("{name} ack-delay {party.ack_delay}\n")
+    for step in party.steps {
+      steps.add(match step {
+        :write(bytes) => "{name} write {bytes}\n"
+        :read(bytes) => "{name} read {bytes}\n"
+        :wait(ms) => "{name} wait {ms}\n"
+      })
+    }
+  }
+
+  settings + steps
+}
+
+data Packet { arrives: Int, payload: List<Int>, ack: Int }
+
+pub data Host {
+  steps_done: Int = 0,
+  wakes: Int? = none,
+  written: Int = 0,
+  buffer: List<Int> = [],
+  unacked: List<List<Int>> = [],
+  wire: List<Packet> = [],  // from this host to the other
+  received: List<Int> = [],
+  bytes_read: Int = 0,
+  ack_due: Int? = none,
+  sent_now: List<Int> = [],  // each segment's size in this millisecond, with 0 for a bare ack
+}
+
+fn Host.send(edit self, payload: [Int], arrives: Int) {
+  @wire.push(Packet { arrives, payload: copy payload, ack: @received.size })
+  @sent_now.push(payload.size)
+  @ack_due = none
+  if payload.size > 0 { @unacked.push(copy payload) }
+}
+
+fn Host.flush(edit self, scenario: Scenario, party: Party, now: Int) {
+  while @buffer.size > 0 {
+    size = min(@buffer.size, scenario.segment_size)
+    if size < scenario.segment_size and party.nagle and @unacked.size > 0 { return }
+    @send(copy @buffer[..size], now + scenario.latency)
+    @buffer.remove_range(0, size)
+  }
+}
+
+fn Host.tick(edit self, edit peer: Host, scenario: Scenario, party: Party, now: Int) {
+  @sent_now.clear()
+  for packet in peer.wire.filter(packet => packet.arrives == now) {
+    @unacked.retain(segment => segment[0] >= packet.ack)
+    if packet.payload.is_empty() { continue }
+    @received.extend(packet.payload)
+    if @ack_due is none {
+      @ack_due = now + party.ack_delay
+    } else {
+      @send([], now + scenario.latency)
+    }
+  }
+
+  peer.wire.retain(packet => packet.arrives > now)
+  @flush(scenario, party, now)
+  while party.steps.get(@steps_done) is some(step) {
+    match step {
+      :write(bytes) => {
+        for number in @written..@written + bytes { @buffer.push(number) }
+        @written += bytes
+        @flush(scenario, party, now)
+      }
+      :read(bytes) => {
+        if @received.size < @bytes_read + bytes { break }
+        @bytes_read += bytes
+      }
+      :wait(ms) => {
+        if @wakes is none { @wakes = now + ms }
+        if @wakes != now { break }
+        @wakes = none
+      }
+    }
+
+    @steps_done += 1
+  }
+
+  if @ack_due == now { @send([], now + scenario.latency) }
+}
+
+// Returns the client and the server as they are at the end of each millisecond.
+pub fn Scenario.play(self) -> List<[Host; 2]> {
+  var client = Host {}, server = Host {}, history = List<[Host; 2]>()
+  loop {
+    // The program lets the client go first, so this also shows that the order doesn't matter.
+    server.tick(edit client, self, @parties[1], history.size)
+    client.tick(edit server, self, @parties[0], history.size)
+    history.push([client, server])
+    if [client, server].all(
+      host => host.wire.is_empty() and host.wakes is none and host.ack_due is none
+    ) {
+      return history
+    }
+  }
+}
