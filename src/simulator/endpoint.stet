@@ -33,10 +33,21 @@ internal fn Endpoint.new(rules: Rules, steps: [Step]) -> Endpoint {
   Endpoint { outgoing: Flow(rules), steps: copy steps }
 }
 
+// Only the receiver has acted on the flow, so what its sender may send hasn't changed.
+spec fn is_same_to_sender(flow: Flow, before: Flow) -> Bool {
+  flow.rules == before.rules
+    and flow.progress.written == before.progress.written
+    and flow.progress.sent == before.progress.sent
+    and flow.progress.acked == before.progress.acked
+}
+
 // Does all that this end can do in the millisecond `now`. The timer comes last, so that data which
 // is sent in the same millisecond carries the acknowledgment.
 internal fn Endpoint.act(edit self, edit incoming: Flow, now: NonNegative) -> List<Event>
     fails TooLarge {
+  claim @outgoing.rules == old @outgoing.rules and is_same_to_sender(incoming, old incoming)
+  claim if succeeds { not @outgoing.rules.lets_data_go(@outgoing.progress) }
+
   var events = List<Event>()
   while @outgoing.take_ack(now) { events.push_unique(:received_ack) }
   receive(edit incoming, now, edit events)

@@ -22,12 +22,31 @@ pub fn Frame.activity(self, side: Side) -> read Activity {
 // What's known of one end for the run as a whole.
 pub data Account { rules: Rules, writes: List<Write>, outcome: Outcome }
 
+// Whatever the sender holds at the end of the frame is a short segment that has to wait for an
+// acknowledgment, and the timer of any acknowledgment that the receiver holds is still running.
+pub spec fn nothing_may_go(rules: Rules, progress: Progress, frame_end: Int) -> Bool {
+  held = progress.written - progress.sent
+  data_waits =
+    held == 0 or (rules.nagle and 0 < held < rules.segment_size and progress.acked < progress.sent)
+  ack_waits = progress.ack_sent == progress.delivered
+    or frame_end <= progress.ack_held_since + rules.ack_delay
+  data_waits and ack_waits
+}
+
 pub type Run {
   pub readonly client: Account,
   pub readonly server: Account,
   pub readonly frames: List<Frame>,
 }
-  claim @frames.size > 0
+  // Each millisecond from 0 on is in exactly one frame.
+  claim @frames.size > 0 and @frames[0].start == 0
+  claim every i in 1..@frames.size { @frames[i].start == @frames[i - 1].end }
+
+  // Neither end ever holds on to something that it's allowed to send.
+  claim every frame in @frames {
+    nothing_may_go(@client.rules, frame.client.progress, frame.end)
+      and nothing_may_go(@server.rules, frame.server.progress, frame.end)
+  }
 
 pub fn Run.account(self, side: Side) -> read Account {
   match side {
@@ -53,10 +72,31 @@ fn rules_for(script: Script, sender: Side) -> Rules {
 // Runs until nothing more can happen. A millisecond in which nothing arrives, wakes or is due is
 // the same as the one before it, so those are recorded together.
 pub fn run(script: Script) -> Run fails TooLarge {
+  // The run doesn't end until every byte that was written has been delivered.
+  claim if succeeds {
+    last = result.last_frame()
+    last.client.progress.delivered == last.client.progress.written
+      and last.server.progress.delivered == last.server.progress.written
+  }
+
   var client = Endpoint(rules_for(script, :client), script.client.steps)
   var server = Endpoint(rules_for(script, :server), script.server.steps)
   var frames = List<Frame>(), now: NonNegative = 0
   loop {
+    invariant client.outgoing.rules == rules_for(script, :client)
+    invariant server.outgoing.rules == rules_for(script, :server)
+    invariant if frames.size == 0 {
+      now == 0
+    } else {
+      frames[0].start == 0 and frames[frames.size - 1].end == now
+    }
+
+    invariant every i in 1..frames.size { frames[i].start == frames[i - 1].end }
+    invariant every frame in frames {
+      nothing_may_go(client.outgoing.rules, frame.client.progress, frame.end)
+        and nothing_may_go(server.outgoing.rules, frame.server.progress, frame.end)
+    }
+
     // The latency is at least a millisecond, so it doesn't matter which end goes first.
     client_events = client.act(edit server.outgoing, now)
     server_events = server.act(edit client.outgoing, now)
