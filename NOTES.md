@@ -8,8 +8,9 @@
   full segments.
 - **What if both directions are stuck at once?** Stalls may not overlap, so that's one stall with
   two causes.
-- **What if an end sends an acknowledgment while its own tail is stuck?** It was allowed to send in
-  that millisecond, so the millisecond isn't stalled, and the wait is reported as two stalls.
+- **What if an end sends some other acknowledgment while a tail is stuck?** It was allowed to send
+  in that millisecond, so the millisecond isn't stalled. The stall then starts one later, or is
+  reported as two.
 
 ## Rules that must always hold
 1. Every byte that either side writes is delivered exactly once and in order.

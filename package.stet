@@ -7,3 +7,4 @@ limits src/main.stet
 // The layers. Each only computes on the values that it's given, and they can't import in a cycle.
 folder src/script restricted
 folder src/simulator restricted
+folder src/detector restricted

@@ -1,4 +1,5 @@
 // These tests give the same generated script to the program's layers and to the plain model.
+import detector { find_stalls }
 import script { Side, parse }
 import simulator { Activity }
 import ./model { Host, Scenario }
@@ -57,4 +58,34 @@ test "the recorded arrivals hold each written byte once, in order" (scenario: Sc
   }
 
   expect arrived == written
+}
+
+test "the stalls are the model's stalled milliseconds" (scenario: Scenario) {
+  stalls = find_stalls(simulator.run(parse(scenario.script_text())))
+  for now, hosts in scenario.play() {
+    covering = stalls.count(stall => stall.start <= now < stall.end)
+    expect covering == if model.is_stalled(hosts) { 1 } else { 0 }
+  }
+}
+
+test "a stall's causes are the writes that were stuck during it" (scenario: Scenario) {
+  text = scenario.script_text()
+  history = scenario.play()
+  index = each(0, 1)
+  for stall in find_stalls(simulator.run(parse(text))) {
+    cause = stall.causes.first_where(one => one.sender.name == model.names[index])
+    expect (cause is not none)
+      == history[stall.start..stall.end].any(hosts => hosts[index].is_stuck_on(hosts[1 - index]))
+    if cause is some(found) {
+      held = history[stall.end - 1][index].buffer
+      start = bytes_written(text.lines()[..found.line - 1], found.sender)
+      expect start <= held[0] < bytes_written(text.lines()[..found.line], found.sender)
+      expect (found.pattern is :small_write) == (start == held[0])
+      expect found.held_bytes == held.size
+    }
+  }
+}
+
+fn bytes_written(lines: [Str], side: Side) -> Int {
+  lines.filter_map(line => line.strip_prefix("{side.name} write ")?.to_int()).sum()
 }

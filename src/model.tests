@@ -115,3 +115,14 @@ pub fn Scenario.play(self) -> List<[Host; 2]> {
     }
   }
 }
+
+// The sender holds bytes, and the receiver has all that was sent and holds its acknowledgment.
+pub fn Host.is_stuck_on(self, receiver: Host) -> Bool {
+  @buffer.size > 0 and receiver.ack_due is not none and receiver.received.size == @buffer[0]
+}
+
+pub fn is_stalled(hosts: [Host; 2]) -> Bool {
+  [client, server] = hosts
+  hosts.all(host => host.sent_now.is_empty())
+    and (client.is_stuck_on(server) or server.is_stuck_on(client))
+}

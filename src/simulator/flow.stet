@@ -20,7 +20,7 @@ pub data Progress {
   ack_sent: NonNegative = 0,
   acked: NonNegative = 0,
   ack_held_since: NonNegative = 0,  // means nothing unless an acknowledgment is held
-}
+} where acked <= ack_sent <= delivered <= sent <= written
 
 pub fn Progress.held_bytes(self) -> Int { @written - @sent }
 pub fn Progress.holds_ack(self) -> Bool { @ack_sent < @delivered }
@@ -62,12 +62,6 @@ pub type Flow {
   bursts_arrived: Size = 0,
   acks: Deque<Ack> = Deque(),  // those in flight
 }
-  claim @progress.acked
-    <= @progress.ack_sent
-    <= @progress.delivered
-    <= @progress.sent
-    <= @progress.written
-
   // What was sent covers the stream with no gap and no repeat, and is delivered from the front.
   claim every i, burst in @bursts {
     burst.start == end_of(@bursts, i) and burst.end <= @progress.sent

@@ -41,6 +41,9 @@ pub type Run {
   // Each millisecond from 0 on is in exactly one frame.
   claim @frames.size > 0 and @frames[0].start == 0
   claim every i in 1..@frames.size { @frames[i].start == @frames[i - 1].end }
+  claim every i in 0..@frames.size {
+    every j in i + 1..@frames.size { @frames[i].end <= @frames[j].start }
+  }
 
   // Neither end ever holds on to something that it's allowed to send.
   claim every frame in @frames {
@@ -92,6 +95,10 @@ pub fn run(script: Script) -> Run fails TooLarge {
     }
 
     invariant every i in 1..frames.size { frames[i].start == frames[i - 1].end }
+    invariant every i in 0..frames.size {
+      frames[i].end <= now and every j in i + 1..frames.size { frames[i].end <= frames[j].start }
+    }
+
     invariant every frame in frames {
       nothing_may_go(client.outgoing.rules, frame.client.progress, frame.end)
         and nothing_may_go(server.outgoing.rules, frame.server.progress, frame.end)

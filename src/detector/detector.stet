@@ -1,0 +1,115 @@
+// Finds the stalls in a run, and the write that's stuck in each.
+pub module
+
+import script { NonNegative, Side }
+import simulator { Activity, Frame, Run, nothing_may_go }
+import simulator/flow { Progress, Rules }
+
+pub type Pattern =
+  | small_write    // the whole write is held, behind an earlier one
+  | leftover_tail  // the write's full segments went, and the rest of it is held
+
+// `line` is that of the write with the first held byte. `held_bytes` is as of the stall's end, and
+// includes any later writes that queued behind that one.
+pub data Cause { sender: Side, pattern: Pattern, line: Int, held_bytes: Int }
+
+// The milliseconds `start..end`. There are two causes if both directions were stuck.
+pub data Stall { start: NonNegative, end: NonNegative, causes: List<Cause> } where start < end
+
+pub fn Stall.length(self) -> Int { @end - @start }
+
+// The sender has bytes that it may not send until its last segment is acknowledged. The receiver
+// has that segment, and may not send the acknowledgment yet.
+spec fn waits_both_ways(rules: Rules, progress: Progress, frame_end: Int) -> Bool {
+  progress.written > progress.sent
+    and progress.delivered == progress.sent
+    and progress.ack_sent < progress.delivered
+    and nothing_may_go(rules, progress, frame_end)
+}
+
+spec fn is_mutual_wait(run: Run, frame: Frame) -> Bool {
+  is_silent = every event in frame.client.events + frame.server.events {
+    event is not :sent(_) | :sent_ack(_)
+  }
+
+  is_silent
+    and (waits_both_ways(run.client.rules, frame.client.progress, frame.end)
+      or waits_both_ways(run.server.rules, frame.server.progress, frame.end))
+}
+
+pub fn find_stalls(run: Run) -> List<Stall> {
+  // Every millisecond of a stall is a mutual wait.
+  claim every stall in result {
+    every frame in run.frames {
+      if frame.start < stall.end and stall.start < frame.end { is_mutual_wait(run, frame) }
+    }
+  }
+
+  // Every mutual wait is in a stall.
+  claim every frame in run.frames {
+    if is_mutual_wait(run, frame) {
+      any stall in result { stall.start <= frame.start and frame.end <= stall.end }
+    }
+  }
+
+  // The stalls are in order, don't overlap or touch, and fit in the run.
+  claim every i in 0..result.size {
+    every j in i + 1..result.size { result[i].end < result[j].start }
+  }
+
+  claim every stall in result { stall.end <= run.length() }
+  claim result.sum(stall => stall.end - stall.start) <= run.length()
+
+  var stalls = List<Stall>()
+  for at, frame in run.frames {
+    invariant every stall in stalls { at > 0 and stall.end <= run.frames[at - 1].end }
+    invariant every i in 0..stalls.size {
+      every j in i + 1..stalls.size { stalls[i].end < stalls[j].start }
+    }
+
+    if not is_stalled(frame) { continue }
+
+    // A direction stays stuck until something is sent, so a stall's last frame has all its causes.
+    causes = causes_in(run, frame)
+    var start = frame.start
+    if stalls.last() is some(last) and last.end == frame.start {
+      start = last.start
+      stalls.pop()
+    }
+
+    stalls.push(Stall { start, end: frame.end, causes })
+  }
+
+  stalls
+}
+
+fn is_stalled(frame: Frame) -> Bool {
+  (is_stuck(frame.client.progress) or is_stuck(frame.server.progress))
+    and not has_sends(frame.client)
+    and not has_sends(frame.server)
+}
+
+// An end never holds what it may send, so it's enough to look at what's held.
+fn is_stuck(progress: Progress) -> Bool {
+  progress.held_bytes() > 0 and not progress.has_data_in_flight() and progress.holds_ack()
+}
+
+fn has_sends(activity: Activity) -> Bool {
+  activity.events.any(event => event is :sent(_) | :sent_ack(_))
+}
+
+fn causes_in(run: Run, frame: Frame) -> List<Cause> {
+  Side.all.filter_map(sender => cause_of(run, sender, frame.activity(sender).progress))
+}
+
+fn cause_of(run: Run, sender: Side, progress: Progress) -> Cause? {
+  if not is_stuck(progress) { return none }
+  writes = run.account(sender).writes
+  write = writes[writes.partition_point(made => made.end <= progress.sent)]
+  Cause {
+    sender,
+    pattern: if write.start == progress.sent { :small_write } else { :leftover_tail },
+    line: write.line,
+    held_bytes: progress.held_bytes(),
+  }
+}

@@ -1,0 +1,51 @@
+import script { parse }
+
+fn stalls_of(lines: [Str]) -> List<Stall> { find_stalls(simulator.run(parse(lines.join("\n")))) }
+
+fn small_write(sender: Side, line: Int, held_bytes: Int) -> Cause {
+  Cause { sender, pattern: :small_write, line, held_bytes }
+}
+
+test "a second small write stalls from the first one's arrival until the timer" {
+  expect stalls_of(["latency 5", "client write 100", "client write 50"])
+    == [Stall { start: 5, end: 205, causes: [small_write(:client, 3, 50)] }]
+}
+
+test "a large write's tail stalls after an odd number of segments" {
+  cause = Cause { sender: :server, pattern: :leftover_tail, line: 2, held_bytes: 20 }
+  expect stalls_of(["segment 100", "server write 120"])
+    == [Stall { start: 1, end: 201, causes: [cause] }]
+
+  // Here the receiver spends millisecond 1 acknowledging the first two segments.
+  expect stalls_of(["segment 100", "server write 320"])
+    == [Stall { start: 2, end: 201, causes: [cause] }]
+  expect stalls_of(["segment 100", "server write {each(100, 220, 300, 420)}"]) == []
+}
+
+test "one end waiting by itself isn't a stall" {
+  expect stalls_of(["client write 1"]) == []
+  expect stalls_of(["client nagle off", "client write 1", "client write 1"]) == []
+  expect stalls_of(["latency 500", "ack-delay 0", "client write 1", "client write 1"]) == []
+}
+
+test "a late write stalls only for what's left of the timer" {
+  expect stalls_of(["client write 1", "client wait 200", "client write 1"])
+    == [Stall { start: 200, end: 201, causes: [small_write(:client, 3, 1)] }]
+  expect stalls_of(["client write 1", "client wait 201", "client write 1"]) == []
+}
+
+test "a write that queues behind a stuck one is part of the same stall" {
+  expect stalls_of(["client write 1", "client write 2", "client wait 50", "client write 4"])
+    == [Stall { start: 1, end: 201, causes: [small_write(:client, 2, 6)] }]
+}
+
+test "both directions stuck at once are one stall" {
+  lines = ["client write 1", "client write 2", "server write 3", "server wait 50", "server write 4"]
+  causes: List<Cause> = [small_write(:client, 2, 2), small_write(:server, 5, 4)]
+  expect stalls_of(lines) == [Stall { start: 1, end: 201, causes }]
+}
+
+test "a millisecond in which the stuck sender sends an acknowledgment isn't stalled" {
+  lines = ["client ack-delay 40", "client write 1", "client write 2", "server write 3"]
+  expect stalls_of(lines).map(stall => (stall.start, stall.end)) == [(1, 41), (42, 201)]
+}
