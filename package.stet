@@ -8,3 +8,4 @@ limits src/main.stet
 folder src/script restricted
 folder src/simulator restricted
 folder src/detector restricted
+folder src/timeline restricted

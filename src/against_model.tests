@@ -2,6 +2,7 @@
 import detector { find_stalls }
 import script { Side, parse }
 import simulator { Activity }
+import timeline
 import ./model { Host, Scenario }
 
 fn segments_sent(activity: Activity) -> List<Int> {
@@ -88,4 +89,23 @@ test "a stall's causes are the writes that were stuck during it" (scenario: Scen
 
 fn bytes_written(lines: [Str], side: Side) -> Int {
   lines.filter_map(line => line.strip_prefix("{side.name} write ")?.to_int()).sum()
+}
+
+test "the timeline has a row for each millisecond, marked if it's stalled" (scenario: Scenario) {
+  run = simulator.run(parse(scenario.script_text()))
+  var lines = List<Text>()
+  timeline.draw(run, find_stalls(run), line => lines.push(line))
+  rows = lines.filter(line => line.has('|'))[1..]
+  stalled = scenario.play().map(model.is_stalled)
+  expect rows.size == stalled.size
+  for now, row in rows {
+    expect row.words().first() == "{now}"
+    expect row.has('#') == stalled[now]
+    is_first = stalled[now] and not stalled[now - 1]
+    expect row.contains("STALL") == is_first
+    if is_first {
+      length = stalled[now..].find(false) else panic("a run can't end in a stall")
+      expect row.contains(", {length} ms: ")
+    }
+  }
 }

@@ -1,10 +1,14 @@
 // stalls SCRIPT
 //
-// Reads a script of what each side of a connection sends, and reports any mistake in it.
+// Reads a script of what each side of a connection sends, simulates it, and shows a timeline with
+// the stalls marked.
 import cli
+import detector
 import io
 import script
+import simulator
 import system
+import timeline
 
 // Finds where held-back writes and delayed acknowledgments wait for each other.
 data Options {
@@ -24,6 +28,18 @@ fn main() -> u8 {
     return report_error(2, "{e}")
   }
 
-  _ = script.parse(source) catch e { return report_error(2, "line {e.line}: {e.problem.message}") }
+  parsed = script.parse(source) catch e {
+    return report_error(2, "line {e.line}: {e.problem.message}")
+  }
+
+  run = simulator.run(parsed) catch _ {
+    return report_error(2, "the run's bytes or milliseconds don't fit in 63 bits")
+  }
+
+  stalls = detector.find_stalls(run)
+  io.with_stdout(add => timeline.draw(run, stalls, line => add("{line}\n"))) catch e {
+    return report_error(3, "the timeline is incomplete: {e}")
+  }
+
   0
 }

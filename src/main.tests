@@ -20,3 +20,20 @@ test "a script that can't be read or has a mistake exits with 2" with scenarios 
     expect run_command("").exit_code == 2
   })
 }
+
+test "a run that's too long to count exits with 2" with scenarios {
+  with_script("client wait 9223372036854775807", () => {
+    expect run_command("script") == CommandResult {
+      exit_code: 2,
+      stderr: "stalls: the run's bytes or milliseconds don't fit in 63 bits\n",
+    }
+  })
+}
+
+test "a script's timeline is printed" with scenarios {
+  with_script("client write 100\nclient write 50\n", () => {
+    result = run_command("script")
+    expect result.exit_code == 0 and result.stderr == ""
+    expect result.stdout.contains("# STALL 1, 200 ms: client holds a small write (line 2)")
+  })
+}

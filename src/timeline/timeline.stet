@@ -1,0 +1,105 @@
+// Draws a run as text, with one row for each millisecond.
+pub module
+
+import detector { Stall }
+import script { Side }
+import simulator { Frame, Run }
+import ./wording { causes_text, event_text }
+
+const legend = """
+  A row shows what each end holds, and what's on the wire, after one millisecond.
+  => is data, and -> is an acknowledgment (ack). Search for STALL to find stalls.
+  """
+
+// The widths of the columns that depend on the run.
+data Layout { time: Int, holds: Int }
+
+// Passes each line to `add_line` as it's made, since a long run's rows needn't fit in memory.
+pub fn draw<E>(run: Run, stalls: [Stall], add_line: fn(Str) fails E) fails E {
+  layout = Layout(run)
+  for line in legend.lines() { add_line(line) }
+  add_line("")
+  add_line(layout.row("ms", layout.columns("client", "wire", "server"), "what happens"))
+
+  var stalls_ended = 0
+  for frame in run.frames {
+    columns = layout.columns(holdings(frame, :client), wire(frame), holdings(frame, :server))
+    events = events_text(frame)
+    for now in frame.start..frame.end {
+      var notes = events
+      if stalls.get(stalls_ended) is some(stall) and stall.start <= now {
+        mark = stall_mark(stalls_ended + 1, stall, now)
+        notes = if events.is_empty() { mark } else { "{mark}; {events}" }
+        if now + 1 == stall.end { stalls_ended += 1 }
+      }
+
+      add_line(layout.row("{now}", columns, notes))
+    }
+  }
+}
+
+fn Layout.new(run: Run) -> Layout {
+  var holds = "client".size
+  for frame in run.frames {
+    for side in Side.all { holds = max(holds, holdings(frame, side).size) }
+  }
+
+  Layout { time: max("ms".size, "{run.length() - 1}".size), holds }
+}
+
+fn Layout.columns(self, client: Str, between: Str, server: Str) -> Text {
+  "{client.pad_start(@holds)} |{between.pad_end(5)}| {server.pad_end(@holds)}"
+}
+
+fn Layout.row(self, time: Str, columns: Str, notes: Str) -> Text {
+  "{time.pad_start(@time)}  {columns}  {notes}".trim_end()
+}
+
+fn holdings(frame: Frame, side: Side) -> Text {
+  bytes = frame.activity(side).progress.held_bytes()
+  holds_ack = frame.activity(side.peer()).progress.holds_ack()
+  match (bytes, holds_ack) {
+    (0, false) => ""
+    (0, true) => "ack"
+    (_, false) => "{bytes} B"
+    (_, true) => "{bytes} B + ack"
+  }
+}
+
+fn wire(frame: Frame) -> Text {
+  upstream = frame.client.progress
+  downstream = frame.server.progress
+  to_client = if downstream.has_data_in_flight() {
+    "<="
+  } else if upstream.has_ack_in_flight() {
+    "<-"
+  } else {
+    "  "
+  }
+
+  to_server = if upstream.has_data_in_flight() {
+    "=>"
+  } else if downstream.has_ack_in_flight() {
+    "->"
+  } else {
+    "  "
+  }
+
+  "{to_client} {to_server}"
+}
+
+fn events_text(frame: Frame) -> Text {
+  busy_sides = Side.all.filter(side => not frame.activity(side).events.is_empty())
+  busy_sides
+    .map(side => "{side} {frame.activity(side).events.map(event_text).join(", ")}")
+    .join("; ")
+}
+
+// Only a stall's first row has the word in capitals, so that a search steps from stall to stall.
+fn stall_mark(number: Int, stall: Stall, now: Int) -> Text {
+  if now == stall.start {
+    return "# STALL {number}, {stall.length()} ms: {causes_text(stall)}"
+  }
+
+  "# stall {number}, {now - stall.start + 1} of {stall.length()} ms"
+}
