@@ -41,5 +41,11 @@ fn main() -> u8 {
     return report_error(3, "the timeline is incomplete: {e}")
   }
 
+  for side in script.Side.all {
+    if run.account(side).outcome is :still_reading(line, _) {
+      return report_error(1, "line {line}: the {side} waits for bytes that are never written")
+    }
+  }
+
   0
 }

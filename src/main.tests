@@ -35,5 +35,14 @@ test "a script's timeline is printed" with scenarios {
     result = run_command("script")
     expect result.exit_code == 0 and result.stderr == ""
     expect result.stdout.contains("# STALL 1, 200 ms: client holds a small write (line 2)")
+    expect result.stdout.contains("\n1 stall took 200 ms of the run's 405 ms (49.4%).\n")
+  })
+}
+
+test "a script that can't finish gets its timeline, and exits with 1" with scenarios {
+  with_script("client write 30\nserver read 50\n", () => {
+    result = run_command("script")
+    expect result.exit_code == 1 and result.stdout.contains("SUMMARY")
+    expect result.stderr == "stalls: line 2: the server waits for bytes that are never written\n"
   })
 }

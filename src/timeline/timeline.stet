@@ -1,9 +1,10 @@
-// Draws a run as text, with one row for each millisecond.
+// Draws a run as text, with one row for each millisecond and a summary at the end.
 pub module
 
 import detector { Stall }
 import script { Side }
 import simulator { Frame, Run }
+import ./summary { summary }
 import ./wording { causes_text, event_text }
 
 const legend = """
@@ -16,9 +17,15 @@ data Layout { time: Int, holds: Int }
 
 // Passes each line to `add_line` as it's made, since a long run's rows needn't fit in memory.
 pub fn draw<E>(run: Run, stalls: [Stall], add_line: fn(Str) fails E) fails E {
-  layout = Layout(run)
   for line in legend.lines() { add_line(line) }
   add_line("")
+  draw_rows(run, stalls, add_line)
+  add_line("")
+  for line in summary(run, stalls).lines() { add_line(line) }
+}
+
+fn draw_rows<E>(run: Run, stalls: [Stall], add_line: fn(Str) fails E) fails E {
+  layout = Layout(run)
   add_line(layout.row("ms", layout.columns("client", "wire", "server"), "what happens"))
 
   var stalls_ended = 0

@@ -1,12 +1,11 @@
 import detector { find_stalls }
 import script { parse }
 
-// The timeline's lines, from the headings on.
 fn table_for(script_lines: [Str]) -> Text {
   run = simulator.run(parse(script_lines.join("\n")))
   var lines = List<Text>()
-  draw(run, find_stalls(run), line => lines.push(line))
-  lines[legend.lines().size + 1..].join("\n")
+  draw_rows(run, find_stalls(run), line => lines.push(line))
+  lines.join("\n")
 }
 
 test "a request in two writes, and its reply" {
