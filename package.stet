@@ -3,6 +3,8 @@ stet 55 sha384:26ddffcae810c9e652173bd82c143449b901fbec22662ef3d37be99e9c436ea6b
 // All that this program may access. If its code needs more, stet check says what to add.
 limits src/main.stet
   may read args
+  may run anything  // PAGER can name any command.
+  only src/pager may use programs, user.any_pager
 
 // The layers. Each only computes on the values that it's given, and they can't import in a cycle.
 folder src/script restricted

@@ -1,6 +1,6 @@
 // stalls SCRIPT
 //
-// Reads a script of what each side of a connection sends, simulates it, and shows a timeline with
+// Reads a script of what each side of a connection sends, simulates it, and pages a timeline with
 // the stalls marked.
 import cli
 import detector
@@ -9,6 +9,7 @@ import script
 import simulator
 import system
 import timeline
+import ./pager
 
 // Finds where held-back writes and delayed acknowledgments wait for each other.
 data Options {
@@ -37,8 +38,8 @@ fn main() -> u8 {
   }
 
   stalls = detector.find_stalls(run)
-  io.with_stdout(add => timeline.draw(run, stalls, line => add("{line}\n"))) catch e {
-    return report_error(3, "the timeline is incomplete: {e}")
+  pager.show(add_line => timeline.draw(run, stalls, add_line)) catch e {
+    return report_error(3, "couldn't show the timeline: {e}")
   }
 
   for side in script.Side.all {

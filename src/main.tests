@@ -1,5 +1,5 @@
 // These tests run the real main on a simulated machine.
-import server/scenarios { CommandResult, run_command }
+import server/scenarios { CommandResult, run_command, start_command }
 
 // Runs a test's commands on a machine whose file "script" has this text.
 fn with_script(text: Str, scene: fn()) {
@@ -44,5 +44,13 @@ test "a script that can't finish gets its timeline, and exits with 1" with scena
     result = run_command("script")
     expect result.exit_code == 1 and result.stdout.contains("SUMMARY")
     expect result.stderr == "stalls: line 2: the server waits for bytes that are never written\n"
+  })
+}
+
+test "a reader that goes away ends the tool with 141" with scenarios {
+  with_script("client write 1", () => {
+    process = start_command("script")
+    process.close_output()
+    expect process.wait_for_exit(1m) == 141
   })
 }
