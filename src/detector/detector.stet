@@ -60,6 +60,11 @@ pub fn find_stalls(run: Run) -> List<Stall> {
   claim every stall in result { stall.end <= run.length() }
   claim result.sum(stall => stall.end - stall.start) <= run.length()
 
+  // Each stall has a cause, and nobody is sent to turn off an option that's already off.
+  claim every stall in result {
+    stall.causes.size > 0 and every cause in stall.causes { run.account(cause.sender).rules.nagle }
+  }
+
   var stalls = List<Stall>()
   for at, frame in run.frames {
     invariant every stall in stalls { at > 0 and stall.end <= run.frames[at - 1].end }
