@@ -1,0 +1,27 @@
+#!/bin/sh
+# Runs a very long timeline, a very long script and a very large write through the built program.
+set -eu
+
+expect_equal() {
+  [ "$1" = "$2" ] || { echo "expected '$2', but got '$1'"; exit 1; }
+}
+
+# An hour of waiting is 3,600,001 rows, below the headings.
+echo 'client wait 3600000' | "$PROGRAM" - > out
+expect_equal "$(grep -c '|' out)" 3600002
+expect_equal "$(tail -n 1 out)" 'No stalls in a run of 3600001 ms.'
+
+# Each of 50,000 exchanges takes 12 ms, and stalls for 3 ms in each direction.
+awk 'BEGIN {
+  print "ack-delay 3"
+  for (i = 0; i < 50000; i++) {
+    print "client write 10\nclient write 5\nserver read 15\nserver write 2000\nclient read 2000"
+  }
+}' > script
+"$PROGRAM" script > out
+expect_equal "$(grep -c '# STALL [0-9]*, 3 ms' out)" 100000
+expect_equal "$(grep 'stalls took' out)" "100,000 stalls took 300000 ms of the run's 600005 ms (50.0%)."
+
+printf 'segment 1\nclient write 9223372036854775807\n' | "$PROGRAM" - > out
+grep -qF '(9223372036854775807 B delivered)' out
+rm out
