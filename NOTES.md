@@ -22,3 +22,17 @@
    in flight.
 5. Stalls never overlap, and add up to no more than the length of the run.
 6. The timeline has one row for each millisecond, and marks just the rows that are in a stall.
+
+## Other rules
+- Within a millisecond, an end takes what has arrived, sends what that releases, takes its steps,
+  and only then looks at its acknowledgment timer. So even with `ack-delay 0`, an immediate reply
+  carries the acknowledgment.
+- The socket sends after each write, so two writes in one millisecond aren't joined unless they're
+  held.
+- A run lasts until the last acknowledgment arrives, which may be well after both sides finish. Its
+  length counts its rows, including the one for 0 ms, so a script with no steps lasts 1 ms.
+- If a setting is given twice, the later line wins.
+- A cause names the write with the first held byte. The summary's `held` is the amount at the
+  stall's end, and includes later writes that queued behind it.
+- A number, a side's total bytes and the run's length each have to fit in 63 bits, or the program
+  exits with 2. There's no other limit.
