@@ -62,6 +62,11 @@ pub type Flow {
   bursts_arrived: Size = 0,
   acks: Deque<Ack> = Deque(),  // those in flight
 }
+  // No byte is forgotten once it's written, and none can be delivered again.
+  claim every method {
+    @progress.written >= old @progress.written and @progress.delivered >= old @progress.delivered
+  }
+
   // What was sent covers the stream with no gap and no repeat, and is delivered from the front.
   claim every i, burst in @bursts {
     burst.start == end_of(@bursts, i) and burst.end <= @progress.sent
