@@ -4,6 +4,7 @@ import script { Side, parse }
 import simulator { Activity }
 import timeline
 import ./model { Host, Scenario }
+import ./model_output
 
 fn segments_sent(activity: Activity) -> List<Int> {
   activity.events.flat_map(event => match event {
@@ -91,11 +92,26 @@ fn bytes_written(lines: [Str], side: Side) -> Int {
   lines.filter_map(line => line.strip_prefix("{side.name} write ")?.to_int()).sum()
 }
 
-test "the timeline has a row for each millisecond, marked if it's stalled" (scenario: Scenario) {
+fn lines_drawn(scenario: Scenario) -> List<Text> {
   run = simulator.run(parse(scenario.script_text()))
   var lines = List<Text>()
   timeline.draw(run, find_stalls(run), line => lines.push(line))
-  rows = lines.filter(line => line.has('|'))[1..]
+  lines
+}
+
+fn expect_models_rows(scenario: Scenario) {
+  rows = lines_drawn(scenario).filter(line => line.has('|'))
+  expected = model_output.rows(scenario.play())
+  expect rows.size == expected.size
+  for index, row in rows { expect row == expected[index] }
+}
+
+test "each row has the model's holdings, wire, mark and events" (scenario: Scenario) {
+  expect_models_rows(scenario)
+}
+
+test "the timeline has a row for each millisecond, marked if it's stalled" (scenario: Scenario) {
+  rows = lines_drawn(scenario).filter(line => line.has('|'))[1..]
   stalled = scenario.play().map(model.is_stalled)
   expect rows.size == stalled.size
   for now, row in rows {

@@ -30,12 +30,20 @@ pub fn Scenario.script_text(self) -> Text {
   settings + steps
 }
 
-data Packet { arrives: Int, payload: List<Int>, ack: Int }
+// The line of `script_text` that has a party's first step.
+fn Scenario.first_line(self, index: Int) -> Int {
+  7 + @parties[..index].sum(party => party.steps.size)
+}
+
+// `written` is the sender's total so far, which tells the segments of one write from the next's.
+pub data Packet { arrives: Int, payload: List<Int>, ack: Int, written: Int }
 
 pub data Host {
+  first_line: Int,
   steps_done: Int = 0,
   wakes: Int? = none,
   written: Int = 0,
+  line_of_byte: List<Int> = [],  // the line that wrote each
   buffer: List<Int> = [],
   unacked: List<List<Int>> = [],
   wire: List<Packet> = [],  // from this host to the other
@@ -43,49 +51,79 @@ pub data Host {
   bytes_read: Int = 0,
   ack_due: Int? = none,
   sent_now: List<Int> = [],  // each segment's size in this millisecond, with 0 for a bare ack
+  events: List<Text> = [],   // what it did in this millisecond, in the timeline's words
+}
+
+fn segments_text(count: Int, size: Int) -> Text {
+  if count == 1 { "{size} B" } else { "{count} x {size} B" }
 }
 
 fn Host.send(edit self, payload: [Int], arrives: Int) {
-  @wire.push(Packet { arrives, payload: copy payload, ack: @received.size })
+  @wire.push(Packet { arrives, payload: copy payload, ack: @received.size, written: @written })
   @sent_now.push(payload.size)
   @ack_due = none
   if payload.size > 0 { @unacked.push(copy payload) }
 }
 
 fn Host.flush(edit self, scenario: Scenario, party: Party, now: Int) {
+  var sizes = List<Int>(), carries_ack = @ack_due is not none
   while @buffer.size > 0 {
     size = min(@buffer.size, scenario.segment_size)
-    if size < scenario.segment_size and party.nagle and @unacked.size > 0 { return }
+    if size < scenario.segment_size and party.nagle and @unacked.size > 0 { break }
     @send(copy @buffer[..size], now + scenario.latency)
     @buffer.remove_range(0, size)
+    sizes.push(size)
+  }
+
+  for alike in sizes.chunks_by(size => size) {
+    @events.push("sends {segments_text(alike.size, alike[0])}")
+    if carries_ack { @events.push("acks (with the data)") }
+    carries_ack = false
+  }
+}
+
+fn Host.receive(edit self, packets: [Packet], scenario: Scenario, party: Party, now: Int) {
+  unacked_before = @unacked.size
+  for packet in packets { @unacked.retain(segment => segment[0] >= packet.ack) }
+  if @unacked.size < unacked_before { @events.push("gets ack") }
+
+  segments = packets.filter(packet => packet.payload.size > 0)
+  for alike in segments.chunks_by(packet => (packet.written, packet.payload.size)) {
+    sent_before = @sent_now.size
+    for packet in alike {
+      @received.extend(packet.payload)
+      if @ack_due is none {
+        @ack_due = now + party.ack_delay
+      } else {
+        @send([], now + scenario.latency)
+      }
+    }
+
+    @events.push("gets {segments_text(alike.size, alike[0].payload.size)}")
+    if @sent_now.size > sent_before { @events.push("acks (2nd segment)") }
   }
 }
 
 fn Host.tick(edit self, edit peer: Host, scenario: Scenario, party: Party, now: Int) {
   @sent_now.clear()
-  for packet in peer.wire.filter(packet => packet.arrives == now) {
-    @unacked.retain(segment => segment[0] >= packet.ack)
-    if packet.payload.is_empty() { continue }
-    @received.extend(packet.payload)
-    if @ack_due is none {
-      @ack_due = now + party.ack_delay
-    } else {
-      @send([], now + scenario.latency)
-    }
-  }
-
+  @events.clear()
+  @receive(peer.wire.filter(packet => packet.arrives == now), scenario, party, now)
   peer.wire.retain(packet => packet.arrives > now)
   @flush(scenario, party, now)
   while party.steps.get(@steps_done) is some(step) {
+    line = @first_line + @steps_done
     match step {
       :write(bytes) => {
+        @events.push("writes {bytes} B (line {line})")
         for number in @written..@written + bytes { @buffer.push(number) }
+        @line_of_byte.grow_by(bytes, line)
         @written += bytes
         @flush(scenario, party, now)
       }
       :read(bytes) => {
         if @received.size < @bytes_read + bytes { break }
         @bytes_read += bytes
+        @events.push("reads {bytes} B (line {line})")
       }
       :wait(ms) => {
         if @wakes is none { @wakes = now + ms }
@@ -97,12 +135,16 @@ fn Host.tick(edit self, edit peer: Host, scenario: Scenario, party: Party, now: 
     @steps_done += 1
   }
 
-  if @ack_due == now { @send([], now + scenario.latency) }
+  if @ack_due == now {
+    @send([], now + scenario.latency)
+    @events.push("acks (timer)")
+  }
 }
 
 // Returns the client and the server as they are at the end of each millisecond.
 pub fn Scenario.play(self) -> List<[Host; 2]> {
-  var client = Host {}, server = Host {}, history = List<[Host; 2]>()
+  var client = Host { first_line: @first_line(0) }, server = Host { first_line: @first_line(1) }
+  var history = List<[Host; 2]>()
   loop {
     // The program lets the client go first, so this also shows that the order doesn't matter.
     server.tick(edit client, self, @parties[1], history.size)
