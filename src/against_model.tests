@@ -110,6 +110,24 @@ test "each row has the model's holdings, wire, mark and events" (scenario: Scena
   expect_models_rows(scenario)
 }
 
+fn expect_models_summary(scenario: Scenario) {
+  lines = lines_drawn(scenario).map(line => line.words().list().join(" "))
+  start = lines.find("SUMMARY") else panic("the timeline has no summary")
+  summary = lines[start..].filter(line => not line.is_empty())
+  expected = model_output.summary(scenario, scenario.play())
+  expect summary.first_items(expected.size) == expected
+
+  // The rest is two lines of advice for each pattern that the model found.
+  advice = summary[expected.size..]
+  has_small_write = expected.any(line => line.contains("holds a small write"))
+  has_tail = expected.any(line => line.contains("holds the tail"))
+  expect advice.any(line => line.starts_with("A small write")) == has_small_write
+  expect advice.any(line => line.starts_with("A tail")) == has_tail
+  expect advice.size == 2 * [has_small_write, has_tail].count(is_found => is_found)
+}
+
+test "the summary has the model's figures" (scenario: Scenario) { expect_models_summary(scenario) }
+
 test "the timeline has a row for each millisecond, marked if it's stalled" (scenario: Scenario) {
   rows = lines_drawn(scenario).filter(line => line.has('|'))[1..]
   stalled = scenario.play().map(model.is_stalled)

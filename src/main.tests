@@ -1,5 +1,7 @@
 // These tests run the real main on a simulated machine.
 import server/scenarios { CommandResult, run_command, start_command }
+import ./model { Scenario }
+import ./model_output
 
 // Runs a test's commands on a machine whose file "script" has this text.
 fn with_script(text: Str, scene: fn()) {
@@ -44,6 +46,21 @@ test "a script that can't finish gets its timeline, and exits with 1" with scena
     result = run_command("script")
     expect result.exit_code == 1 and result.stdout.contains("SUMMARY")
     expect result.stderr == "stalls: line 2: the server waits for bytes that are never written\n"
+  })
+}
+
+test "the command ends as the model does" (scenario: Scenario) with scenarios {
+  history = scenario.play()
+  errors = [0, 1].filter_map(index => {
+    (line, _) = try model_output.unmet_read(scenario, history[history.size - 1], index)
+    "stalls: line {line}: the {model.names[index]} waits for bytes that are never written\n"
+  })
+
+  with_script(scenario.script_text(), () => {
+    result = run_command("script")
+    expect result.stdout.contains(model_output.rows(history).join("\n"))
+    expect result.exit_code == if errors.is_empty() { 0 } else { 1 }
+    expect result.stderr == (errors.first() else "")
   })
 }
 

@@ -41,6 +41,7 @@ pub data Packet { arrives: Int, payload: List<Int>, ack: Int, written: Int }
 pub data Host {
   first_line: Int,
   steps_done: Int = 0,
+  last_step_at: Int = 0,
   wakes: Int? = none,
   written: Int = 0,
   line_of_byte: List<Int> = [],  // the line that wrote each
@@ -133,6 +134,7 @@ fn Host.tick(edit self, edit peer: Host, scenario: Scenario, party: Party, now: 
     }
 
     @steps_done += 1
+    @last_step_at = now
   }
 
   if @ack_due == now {

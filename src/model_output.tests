@@ -1,6 +1,6 @@
 // What the program should print, worked out from the plain model's history. Like the model, it
 // shares no code with the program.
-import ./model { Host, is_stalled, names }
+import ./model { Host, Scenario, is_stalled, names }
 
 // The milliseconds `start..end`.
 data Stall { start: Int, end: Int }
@@ -83,4 +83,49 @@ pub fn rows(history: [[Host; 2]]) -> List<Text> {
     columns = "{client.pad_start(width)} |{wire}| {server.pad_end(width)}"
     "{time.pad_start(time_width)}  {columns}  {note}".trim_end()
   })
+}
+
+// If the host's program never finishes, returns the line of its read and how many bytes that lacks.
+pub fn unmet_read(scenario: Scenario, hosts: [Host; 2], index: Int) -> (Int, Int)? {
+  host = hosts[index]
+  step = try scenario.parties[index].steps.get(host.steps_done)
+  :read(bytes) = step else panic("the model stopped at a step that can't block")
+  (host.first_line + host.steps_done, host.bytes_read + bytes - hosts[1 - index].written)
+}
+
+fn side_line(scenario: Scenario, hosts: [Host; 2], index: Int) -> Text {
+  ending = if unmet_read(scenario, hosts, index) is some((line, missing)) {
+    "never finished: its read (line {line}) is {missing} B short"
+  } else {
+    "finished at {hosts[index].last_step_at} ms"
+  }
+
+  delivered = hosts[1 - index].received.size
+  "The {names[index]} wrote {hosts[index].written} B ({delivered} B delivered), and {ending}."
+}
+
+fn total_line(history: [[Host; 2]]) -> Text {
+  count = stalls_in(history).size
+  if count == 0 { return "No stalls in a run of {history.size} ms." }
+  stalled = history.count(is_stalled)
+  percent = (F64(100 * stalled) / F64(history.size)).to_fixed(1)
+  noun = if count == 1 { "stall" } else { "stalls" }
+  "{count} {noun} took {stalled} ms of the run's {history.size} ms ({percent}%)."
+}
+
+// The summary as far as its advice, with no blank lines and single spaces between the columns.
+pub fn summary(scenario: Scenario, history: [[Host; 2]]) -> List<Text> {
+  last = history[history.size - 1]
+  var lines: List<Text> = ["SUMMARY", side_line(scenario, last, 0), side_line(scenario, last, 1)]
+  lines.push(total_line(history))
+  for index, stall in stalls_in(history) {
+    if index == 0 { lines.push("stall from ms length held cause") }
+    held = stuck_senders(history, stall)
+      .map(sender => "{history[stall.end - 1][sender].buffer.size} B")
+      .join(", ")
+    length = stall.end - stall.start
+    lines.push("{index + 1} {stall.start} {length} ms {held} {causes(history, stall)}")
+  }
+
+  lines
 }
