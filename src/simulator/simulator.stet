@@ -1,7 +1,7 @@
 // Runs both ends of a script, and records what each does and holds in every millisecond.
 pub module
 
-import script { NonNegative, Script, Side }
+import script { NonNegative, Plan, Script, Side }
 import ./endpoint { Endpoint, Event, Outcome, Write }
 import ./flow { Progress, Rules, TooLarge, sooner }
 
@@ -72,9 +72,22 @@ fn rules_for(script: Script, sender: Side) -> Rules {
   }
 }
 
+spec fn has_settings(rules: Rules, script: Script, sender: Plan, receiver: Plan) -> Bool {
+  rules.segment_size == script.segment_size
+    and rules.latency == script.latency
+    and rules.nagle == sender.nagle
+    and rules.ack_delay == receiver.ack_delay
+}
+
 // Runs until nothing more can happen. A millisecond in which nothing arrives, wakes or is due is
 // the same as the one before it, so those are recorded together.
 pub fn run(script: Script) -> Run fails TooLarge {
+  // Each direction has its sender's `nagle` and its receiver's delay.
+  claim if succeeds {
+    has_settings(result.client.rules, script, script.client, script.server)
+      and has_settings(result.server.rules, script, script.server, script.client)
+  }
+
   // The run doesn't end until every byte that was written has been delivered.
   claim if succeeds {
     last = result.last_frame()
