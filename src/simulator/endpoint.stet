@@ -2,17 +2,8 @@
 pub module
 
 import script { NonNegative, Positive, Step }
-import ./flow { Burst, Flow, Rules, TooLarge, sooner }
-
-pub type Event =
-  | wrote(line: Int, bytes: Positive)
-  | read(line: Int, bytes: Positive)
-  | sent(Burst)
-  | received(Burst)
-  | sent_ack(AckReason)
-  | received_ack
-
-pub type AckReason = second_segment | with_data | timer
+import ./event { AckReason, Event, arrivals_in, explains_receiver, explains_sender, sends_in }
+import ./flow { Flow, Rules, TooLarge, sooner }
 
 // A write that the program made, which holds the bytes `start..end` of its stream.
 pub data Write { line: Int, start: NonNegative, end: NonNegative }
@@ -33,40 +24,96 @@ internal fn Endpoint.new(rules: Rules, steps: [Step]) -> Endpoint {
   Endpoint { outgoing: Flow(rules), steps: copy steps }
 }
 
-// Only the receiver has acted on the flow, so what its sender may send hasn't changed.
-spec fn is_same_to_sender(flow: Flow, before: Flow) -> Bool {
-  flow.rules == before.rules
-    and flow.progress.written == before.progress.written
-    and flow.progress.sent == before.progress.sent
-    and flow.progress.acked == before.progress.acked
+// The flow went from `before` to `after` by its sender's events, and nothing else.
+spec fn is_senders_change(events: [Event], before: Flow, after: Flow) -> Bool {
+  after.rules == before.rules
+    and explains_sender(events, before.progress, after.progress)
+    and after.bursts == before.bursts + sends_in(events)
+    and after.bursts_arrived == before.bursts_arrived
+    and after.progress.delivered == before.progress.delivered
+    and after.progress.ack_sent == before.progress.ack_sent
+    and after.progress.ack_held_since == before.progress.ack_held_since
+}
+
+// The same for its receiver's events in the millisecond `now`.
+spec fn is_receivers_change(events: [Event], before: Flow, after: Flow, now: Int) -> Bool {
+  after.rules == before.rules
+    and explains_receiver(events, before.progress, after.progress, now)
+    and after.bursts == before.bursts
+    and after.arrived() == before.arrived() + arrivals_in(events)
+    and after.progress.written == before.progress.written
+    and after.progress.sent == before.progress.sent
+    and after.progress.acked == before.progress.acked
+}
+
+// A helper added just the events for what it did to the flow, wherever the list began.
+spec fn keeps_senders_change(had: [Event], has: [Event], before: Flow, after: Flow) -> Bool {
+  every first: Flow {
+    if is_senders_change(had, first, before) { is_senders_change(has, first, after) }
+  }
+}
+
+spec fn keeps_receivers_change(
+  had: [Event],
+  has: [Event],
+  before: Flow,
+  after: Flow,
+  now: Int,
+) -> Bool {
+  every first: Flow {
+    if is_receivers_change(had, first, before, now) { is_receivers_change(has, first, after, now) }
+  }
 }
 
 // Does all that this end can do in the millisecond `now`. The timer comes last, so that data which
 // is sent in the same millisecond carries the acknowledgment.
 internal fn Endpoint.act(edit self, edit incoming: Flow, now: NonNegative) -> List<Event>
     fails TooLarge {
-  claim @outgoing.rules == old @outgoing.rules and is_same_to_sender(incoming, old incoming)
+  claim if succeeds { is_senders_change(result, old @outgoing, @outgoing) }
+  claim if succeeds { is_receivers_change(result, old incoming, incoming, now) }
   claim if succeeds { not @outgoing.rules.lets_data_go(@outgoing.progress) }
 
   var events = List<Event>()
-  while @outgoing.take_ack(now) { events.push_unique(:received_ack) }
+  while @outgoing.take_ack(now) {
+    invariant is_senders_change(events, old @outgoing, @outgoing)
+    invariant is_receivers_change(events, old incoming, incoming, now)
+
+    events.push_unique(:received_ack)
+  }
+
   receive(edit incoming, now, edit events)
 
   // The socket sends after each step, since it can't know that another write is about to follow.
   loop {
+    invariant is_senders_change(events, old @outgoing, @outgoing)
+    invariant is_receivers_change(events, old incoming, incoming, now)
+
     @transmit(edit incoming, now, edit events)
     if not @take_step(incoming, now, edit events) { break }
   }
 
+  prove not @outgoing.rules.lets_data_go(@outgoing.progress)
   if incoming.rules.lets_ack_go(incoming.progress, now) {
-    incoming.acknowledge(now)
-    events.push(:sent_ack(:timer))
+    acknowledge(edit incoming, :timer, now, edit events)
   }
 
   events
 }
 
+// Sends the acknowledgment that's held, if there is one.
+fn acknowledge(edit incoming: Flow, reason: AckReason, now: NonNegative, edit events: List<Event>) {
+  claim keeps_receivers_change(old events, events, old incoming, incoming, now)
+  claim every outgoing: Flow { keeps_senders_change(old events, events, outgoing, outgoing) }
+
+  if not incoming.progress.holds_ack() { return }
+  incoming.acknowledge(now)
+  events.push(:sent_ack(reason))
+}
+
 fn receive(edit incoming: Flow, now: NonNegative, edit events: List<Event>) {
+  claim keeps_receivers_change(old events, events, old incoming, incoming, now)
+  claim every outgoing: Flow { keeps_senders_change(old events, events, outgoing, outgoing) }
+
   loop {
     ack_sent = incoming.progress.ack_sent
     burst = incoming.deliver(now) else return
@@ -76,12 +123,13 @@ fn receive(edit incoming: Flow, now: NonNegative, edit events: List<Event>) {
 }
 
 fn Endpoint.transmit(edit self, edit incoming: Flow, now: NonNegative, edit events: List<Event>) {
+  claim keeps_receivers_change(old events, events, old incoming, incoming, now)
+  claim keeps_senders_change(old events, events, old @outgoing, @outgoing)
+  claim not @outgoing.rules.lets_data_go(@outgoing.progress)
+
   while @outgoing.send(now) is some(burst) {
     events.push(:sent(burst))
-    if incoming.progress.holds_ack() {
-      incoming.acknowledge(now)
-      events.push(:sent_ack(:with_data))
-    }
+    acknowledge(edit incoming, :with_data, now, edit events)
   }
 }
 
@@ -92,6 +140,13 @@ fn Endpoint.take_step(
   now: NonNegative,
   edit events: List<Event>,
 ) -> Bool {
+  claim keeps_receivers_change(old events, events, incoming, incoming, now)
+  claim if succeeds {
+    keeps_senders_change(old events, events, old @outgoing, @outgoing)
+  }
+
+  claim if succeeds and not result { identical(self, old self) }
+
   step = @steps.get(@steps_done) else return false
   match step.action {
     :write(bytes) => {

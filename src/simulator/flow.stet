@@ -51,15 +51,15 @@ data Ack { sent_at: NonNegative, through: NonNegative }
 pub data TooLarge {}
 
 // The offset that follows the first `count` bursts.
-spec fn end_of(bursts: [Burst], count: Int) -> Int {
+pub spec fn end_of(bursts: [Burst], count: Int) -> Int {
   if 1 <= count <= bursts.size { bursts[count - 1].end } else { 0 }
 }
 
 pub type Flow {
   pub readonly rules: Rules,
   pub readonly progress: Progress = Progress {},
-  bursts: List<Burst> = [],  // all that were ever sent
-  bursts_arrived: Size = 0,
+  internal readonly bursts: List<Burst> = [],  // all that were ever sent
+  internal readonly bursts_arrived: Size = 0,
   acks: Deque<Ack> = Deque(),  // those in flight
 }
   // No byte is forgotten once it's written, and none can be delivered again.
@@ -92,6 +92,8 @@ pub type Flow {
   claim if @rules.nagle {
     @bursts.count(burst => burst.size < @rules.segment_size and burst.end > @progress.acked) <= 1
   }
+
+internal spec fn Flow.arrived(self) -> [Burst] { @bursts[..@bursts_arrived] }
 
 pub fn Flow.new(rules: Rules) -> Flow { Flow { rules } }
 

@@ -1,9 +1,12 @@
 // Runs both ends of a script, and records what each does and holds in every millisecond.
 pub module
 
+part proofs/record
+
 import script { NonNegative, Plan, Script, Side }
-import ./endpoint { Endpoint, Event, Outcome, Write }
-import ./flow { Progress, Rules, TooLarge, sooner }
+import ./endpoint { Endpoint, Outcome, Write }
+import ./event { Event, arrivals_in, bytes_written, explains_receiver, explains_sender, sends_in }
+import ./flow { Flow, Progress, Rules, TooLarge, end_of, sooner }
 
 // What one end did in a frame, and how that left the stream that it sends.
 pub data Activity { events: List<Event> = [], progress: Progress }
@@ -33,6 +36,35 @@ pub spec fn nothing_may_go(rules: Rules, progress: Progress, frame_end: Int) -> 
   data_waits and ack_waits
 }
 
+// All that one side did, in order.
+pub spec fn events_of(frames: [Frame], side: Side) -> [Event] {
+  frames.flat_map(frame => frame.activity(side).events)
+}
+
+// How the sender's stream stood after the first `count` frames.
+pub spec fn progress_after(frames: [Frame], count: Int, sender: Side) -> Progress {
+  if 1 <= count <= frames.size { frames[count - 1].activity(sender).progress } else { Progress {} }
+}
+
+// The frame's events are all that happened to the sender's stream since it stood at `before`.
+pub spec fn follows(before: Progress, frame: Frame, sender: Side) -> Bool {
+  after = frame.activity(sender).progress
+  explains_sender(frame.activity(sender).events, before, after)
+    and explains_receiver(frame.activity(sender.peer()).events, before, after, frame.start)
+}
+
+pub spec fn counts_its_events(frames: [Frame], sender: Side) -> Bool {
+  every at, frame in frames { follows(progress_after(frames, at, sender), frame, sender) }
+}
+
+// The sends cover the written bytes with no gap and no repeat, and the peer gets just those sends.
+pub spec fn delivers_once(frames: [Frame], sender: Side) -> Bool {
+  sends = sends_in(events_of(frames, sender))
+  (every i, burst in sends { burst.start == end_of(sends, i) })
+    and end_of(sends, sends.size) == bytes_written(events_of(frames, sender))
+    and arrivals_in(events_of(frames, sender.peer())) == sends
+}
+
 pub type Run {
   pub readonly client: Account,
   pub readonly server: Account,
@@ -50,6 +82,12 @@ pub type Run {
     nothing_may_go(@client.rules, frame.client.progress, frame.end)
       and nothing_may_go(@server.rules, frame.server.progress, frame.end)
   }
+
+  // The counters, which the columns and the detector read, agree with the events in every frame.
+  claim counts_its_events(@frames, :client) and counts_its_events(@frames, :server)
+
+  // Every byte that's written is sent and arrives exactly once, in order.
+  claim delivers_once(@frames, :client) and delivers_once(@frames, :server)
 
 pub fn Run.account(self, side: Side) -> read Account {
   match side {
@@ -117,30 +155,46 @@ pub fn run(script: Script) -> Run fails TooLarge {
         and nothing_may_go(server.outgoing.rules, frame.server.progress, frame.end)
     }
 
+    invariant is_record_of(frames, :client, client.outgoing)
+    invariant is_record_of(frames, :server, server.outgoing)
+
+    spec upstream = client.outgoing
+    spec downstream = server.outgoing
+
     // The latency is at least a millisecond, so it doesn't matter which end goes first.
     client_events = client.act(edit server.outgoing, now)
     server_events = server.act(edit client.outgoing, now)
     quiet_from = later(now, 1)
-    frames.push(Frame {
+    busy = Frame {
       start: now,
       end: quiet_from,
       client: Activity { events: client_events, progress: client.outgoing.progress },
       server: Activity { events: server_events, progress: server.outgoing.progress },
-    })
+    }
+
+    proof record_grows(frames, busy, :client, upstream, client.outgoing)
+    proof record_grows(frames, busy, :server, downstream, server.outgoing)
+    frames.push(busy)
 
     gap = sooner(client.time_to_next_event(now), server.time_to_next_event(now)) else break
     if gap < 1 { panic("an end left something undone that was due") }
     now = later(now, gap)
     if quiet_from < now {
-      frames.push(Frame {
+      quiet = Frame {
         start: quiet_from,
         end: now,
         client: Activity { progress: client.outgoing.progress },
         server: Activity { progress: server.outgoing.progress },
-      })
+      }
+
+      proof record_grows(frames, quiet, :client, client.outgoing, client.outgoing)
+      proof record_grows(frames, quiet, :server, server.outgoing, server.outgoing)
+      frames.push(quiet)
     }
   }
 
+  proof record_ends(frames, :client, client.outgoing)
+  proof record_ends(frames, :server, server.outgoing)
   Run { client: account(client, server), server: account(server, client), frames }
 }
 

@@ -1,6 +1,6 @@
 // The phrases that the timeline is made of.
 import detector { Cause, Stall }
-import simulator/endpoint { Event }
+import simulator/event { Event }
 import simulator/flow { Burst }
 
 internal fn event_text(event: Event) -> Text {

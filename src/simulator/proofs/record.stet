@@ -1,0 +1,32 @@
+// Why the frames that `run` records say what its flows did.
+part of simulator
+
+// The frames have all that has happened to the sender's flow so far.
+spec fn is_record_of(frames: [Frame], sender: Side, flow: Flow) -> Bool {
+  opaque
+  progress_after(frames, frames.size, sender) == flow.progress
+    and counts_its_events(frames, sender)
+    and bytes_written(events_of(frames, sender)) == flow.progress.written
+    and sends_in(events_of(frames, sender)) == flow.bursts
+    and arrivals_in(events_of(frames, sender.peer())) == flow.arrived()
+}
+
+proof fn record_grows(frames: [Frame], frame: Frame, sender: Side, before: Flow, after: Flow) {
+  require is_record_of(frames, sender, before)
+  require frame.activity(sender).progress == after.progress
+  require follows(before.progress, frame, sender)
+  require after.bursts == before.bursts + sends_in(frame.activity(sender).events)
+  require after.arrived() == before.arrived() + arrivals_in(frame.activity(sender.peer()).events)
+  claim is_record_of(frames + [frame], sender, after)
+
+  prove events_of(frames + [frame], sender)
+    == events_of(frames, sender) + frame.activity(sender).events
+  prove events_of(frames + [frame], sender.peer())
+    == events_of(frames, sender.peer()) + frame.activity(sender.peer()).events
+}
+
+proof fn record_ends(frames: [Frame], sender: Side, flow: Flow) {
+  require is_record_of(frames, sender, flow)
+  require flow.progress.delivered == flow.progress.written
+  claim counts_its_events(frames, sender) and delivers_once(frames, sender)
+}
