@@ -55,6 +55,16 @@ pub spec fn end_of(bursts: [Burst], count: Int) -> Int {
   if 1 <= count <= bursts.size { bursts[count - 1].end } else { 0 }
 }
 
+// The burst is a whole number of full segments, or else a single short one.
+pub spec fn is_full_or_one_short(burst: Burst, rules: Rules) -> Bool {
+  bytes = burst.end - burst.start
+  if burst.size == rules.segment_size {
+    bytes % burst.size == 0
+  } else {
+    bytes == burst.size < rules.segment_size
+  }
+}
+
 pub type Flow {
   pub readonly rules: Rules,
   pub readonly progress: Progress = Progress {},
@@ -84,11 +94,7 @@ pub type Flow {
     == if @acks.size == 0 { @progress.acked } else { @acks[@acks.size - 1].through }
 
   // While small writes are held back, at most one short segment is unacknowledged.
-  claim every burst in @bursts {
-    if burst.size != @rules.segment_size {
-      burst.end - burst.start == burst.size < @rules.segment_size
-    }
-  }
+  claim every burst in @bursts { is_full_or_one_short(burst, @rules) }
   claim if @rules.nagle {
     @bursts.count(burst => burst.size < @rules.segment_size and burst.end > @progress.acked) <= 1
   }

@@ -6,7 +6,7 @@ part proofs/record
 import script { NonNegative, Plan, Script, Side }
 import ./endpoint { Endpoint, Outcome, Write }
 import ./event { Event, arrivals_in, bytes_written, explains_receiver, explains_sender, sends_in }
-import ./flow { Flow, Progress, Rules, TooLarge, end_of, sooner }
+import ./flow { Flow, Progress, Rules, TooLarge, end_of, is_full_or_one_short, sooner }
 
 // What one end did in a frame, and how that left the stream that it sends.
 pub data Activity { events: List<Event> = [], progress: Progress }
@@ -65,6 +65,21 @@ pub spec fn delivers_once(frames: [Frame], sender: Side) -> Bool {
     and arrivals_in(events_of(frames, sender.peer())) == sends
 }
 
+// Of the short segments that the frames show being sent, how many has the sender no acknowledgment
+// of?
+pub spec fn unacked_short_segments(frames: [Frame], sender: Side, rules: Rules) -> Int {
+  acked = progress_after(frames, frames.size, sender).acked
+  sends_in(events_of(frames, sender))
+    .count(burst => burst.size < rules.segment_size and burst.end > acked)
+}
+
+pub spec fn limits_short_segments(frames: [Frame], sender: Side, rules: Rules) -> Bool {
+  (every burst in sends_in(events_of(frames, sender)) { is_full_or_one_short(burst, rules) })
+    and every count in 0..=frames.size {
+      if rules.nagle { unacked_short_segments(frames[..count], sender, rules) <= 1 }
+    }
+}
+
 pub type Run {
   pub readonly client: Account,
   pub readonly server: Account,
@@ -88,6 +103,10 @@ pub type Run {
 
   // Every byte that's written is sent and arrives exactly once, in order.
   claim delivers_once(@frames, :client) and delivers_once(@frames, :server)
+
+  // While small writes are held back, no frame ends with two unacknowledged short segments.
+  claim limits_short_segments(@frames, :client, @client.rules)
+  claim limits_short_segments(@frames, :server, @server.rules)
 
 pub fn Run.account(self, side: Side) -> read Account {
   match side {

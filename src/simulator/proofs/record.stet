@@ -9,10 +9,12 @@ spec fn is_record_of(frames: [Frame], sender: Side, flow: Flow) -> Bool {
     and bytes_written(events_of(frames, sender)) == flow.progress.written
     and sends_in(events_of(frames, sender)) == flow.bursts
     and arrivals_in(events_of(frames, sender.peer())) == flow.arrived()
+    and limits_short_segments(frames, sender, flow.rules)
 }
 
 proof fn record_grows(frames: [Frame], frame: Frame, sender: Side, before: Flow, after: Flow) {
   require is_record_of(frames, sender, before)
+  require after.rules == before.rules
   require frame.activity(sender).progress == after.progress
   require follows(before.progress, frame, sender)
   require after.bursts == before.bursts + sends_in(frame.activity(sender).events)
@@ -29,4 +31,5 @@ proof fn record_ends(frames: [Frame], sender: Side, flow: Flow) {
   require is_record_of(frames, sender, flow)
   require flow.progress.delivered == flow.progress.written
   claim counts_its_events(frames, sender) and delivers_once(frames, sender)
+  claim limits_short_segments(frames, sender, flow.rules)
 }
