@@ -38,6 +38,7 @@ test "every millisecond of a run is as in the model" (scenario: Scenario) {
   for index, side in Side.all {
     has_finished = history[history.size - 1][index].steps_done == scenario.parties[index].steps.size
     expect (run.account(side).outcome is :finished(_)) == has_finished
+    expect run.account(side).steps_done == history[history.size - 1][index].steps_done
   }
 }
 

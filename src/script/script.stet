@@ -20,6 +20,19 @@ pub type Action =
 
 pub data Step { line: Int, action: Action }
 
+// The line and the size of each write.
+pub spec fn planned_writes(steps: [Step]) -> [(Int, Int)] {
+  steps.flat_map(step => if step.action is :write(bytes) { [(step.line, Int(bytes))] } else { [] })
+}
+
+pub spec fn bytes_to_write(steps: [Step]) -> Int {
+  steps.sum(step => if step.action is :write(bytes) { bytes } else { 0 })
+}
+
+pub spec fn bytes_to_read(steps: [Step]) -> Int {
+  steps.sum(step => if step.action is :read(bytes) { bytes } else { 0 })
+}
+
 // One side's socket options, and the steps that it takes in order.
 pub data Plan { nagle: Bool = true, ack_delay: NonNegative = 200, steps: List<Step> = [] }
 

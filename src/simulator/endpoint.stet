@@ -1,12 +1,28 @@
 // One end of the connection: a program that takes its script's steps, and the socket below it.
 pub module
 
-import script { NonNegative, Positive, Step }
-import ./event { AckReason, Event, arrivals_in, explains_receiver, explains_sender, sends_in }
+import script { NonNegative, Step, bytes_to_read, bytes_to_write, planned_writes }
+import ./event {
+  AckReason, Event, arrivals_in, explains_receiver, explains_sender, sends_in, writes_in,
+}
 import ./flow { Flow, Rules, TooLarge, sooner }
 
 // A write that the program made, which holds the bytes `start..end` of its stream.
 pub data Write { line: Int, start: NonNegative, end: NonNegative }
+
+pub spec fn lines_and_sizes(writes: [Write]) -> [(Int, Int)] {
+  writes.map(write => (write.line, write.end - write.start))
+}
+
+// The offset that follows the first `count` writes.
+pub spec fn end_of_writes(writes: [Write], count: Int) -> Int {
+  if 1 <= count <= writes.size { writes[count - 1].end } else { 0 }
+}
+
+// Each write takes up the stream where the one before it stopped.
+pub spec fn are_end_to_end(writes: [Write]) -> Bool {
+  every i, write in writes { write.start == end_of_writes(writes, i) }
+}
 
 // How far a program got through its steps.
 pub type Outcome = finished(at: NonNegative) | still_reading(line: Int, missing_bytes: Int)
@@ -14,10 +30,27 @@ pub type Outcome = finished(at: NonNegative) | still_reading(line: Int, missing_
 internal type Endpoint {
   internal outgoing: Flow,
   internal readonly writes: List<Write> = [],
-  steps: List<Step>,
-  steps_done: Size = 0,
+  internal readonly steps: List<Step>,
+  internal readonly steps_done: Size = 0,
   last_step_done_at: NonNegative = 0,
   bytes_read: NonNegative = 0,
+}
+  claim @steps_done <= @steps.size
+  claim lines_and_sizes(@writes) == planned_writes(@steps[..@steps_done])
+  claim @bytes_read == bytes_to_read(@steps[..@steps_done])
+
+// The socket was given just the program's writes, and the program has read only what has arrived.
+internal spec fn Endpoint.agrees_with_flows(self, incoming: Flow) -> Bool {
+  are_end_to_end(@writes)
+    and end_of_writes(@writes, @writes.size) == @outgoing.progress.written
+    and @outgoing.progress.written == bytes_to_write(@steps[..@steps_done])
+    and @bytes_read <= incoming.progress.delivered
+}
+
+// If the next step is a read, its bytes haven't all arrived.
+internal spec fn Endpoint.cannot_read(self, incoming: Flow) -> Bool {
+  step = @steps.get(@steps_done) else return true
+  if step.action is :read(bytes) { @bytes_read + bytes > incoming.progress.delivered } else { true }
 }
 
 internal fn Endpoint.new(rules: Rules, steps: [Step]) -> Endpoint {
@@ -72,11 +105,18 @@ internal fn Endpoint.act(edit self, edit incoming: Flow, now: NonNegative) -> Li
   claim if succeeds { is_senders_change(result, old @outgoing, @outgoing) }
   claim if succeeds { is_receivers_change(result, old incoming, incoming, now) }
   claim if succeeds { not @outgoing.rules.lets_data_go(@outgoing.progress) }
+  claim if succeeds { @steps == old @steps and @cannot_read(incoming) }
+  claim if succeeds {
+    lines_and_sizes(@writes) == lines_and_sizes(old @writes) + writes_in(result)
+  }
+
+  claim if succeeds and (old self).agrees_with_flows(old incoming) { @agrees_with_flows(incoming) }
 
   var events = List<Event>()
   while @outgoing.take_ack(now) {
     invariant is_senders_change(events, old @outgoing, @outgoing)
     invariant is_receivers_change(events, old incoming, incoming, now)
+    invariant writes_in(events) == []
 
     events.push_unique(:received_ack)
   }
@@ -87,6 +127,8 @@ internal fn Endpoint.act(edit self, edit incoming: Flow, now: NonNegative) -> Li
   loop {
     invariant is_senders_change(events, old @outgoing, @outgoing)
     invariant is_receivers_change(events, old incoming, incoming, now)
+    invariant lines_and_sizes(@writes) == lines_and_sizes(old @writes) + writes_in(events)
+    invariant if (old self).agrees_with_flows(old incoming) { @agrees_with_flows(incoming) }
 
     @transmit(edit incoming, now, edit events)
     if not @take_step(incoming, now, edit events) { break }
@@ -104,6 +146,7 @@ internal fn Endpoint.act(edit self, edit incoming: Flow, now: NonNegative) -> Li
 fn acknowledge(edit incoming: Flow, reason: AckReason, now: NonNegative, edit events: List<Event>) {
   claim keeps_receivers_change(old events, events, old incoming, incoming, now)
   claim every outgoing: Flow { keeps_senders_change(old events, events, outgoing, outgoing) }
+  claim writes_in(events) == writes_in(old events)
 
   if not incoming.progress.holds_ack() { return }
   incoming.acknowledge(now)
@@ -113,6 +156,7 @@ fn acknowledge(edit incoming: Flow, reason: AckReason, now: NonNegative, edit ev
 fn receive(edit incoming: Flow, now: NonNegative, edit events: List<Event>) {
   claim keeps_receivers_change(old events, events, old incoming, incoming, now)
   claim every outgoing: Flow { keeps_senders_change(old events, events, outgoing, outgoing) }
+  claim writes_in(events) == writes_in(old events)
 
   loop {
     ack_sent = incoming.progress.ack_sent
@@ -125,6 +169,7 @@ fn receive(edit incoming: Flow, now: NonNegative, edit events: List<Event>) {
 fn Endpoint.transmit(edit self, edit incoming: Flow, now: NonNegative, edit events: List<Event>) {
   claim keeps_receivers_change(old events, events, old incoming, incoming, now)
   claim keeps_senders_change(old events, events, old @outgoing, @outgoing)
+  claim writes_in(events) == writes_in(old events)
   claim not @outgoing.rules.lets_data_go(@outgoing.progress)
 
   while @outgoing.send(now) is some(burst) {
@@ -145,7 +190,13 @@ fn Endpoint.take_step(
     keeps_senders_change(old events, events, old @outgoing, @outgoing)
   }
 
-  claim if succeeds and not result { identical(self, old self) }
+  claim if succeeds and not result { identical(self, old self) and @cannot_read(incoming) }
+  claim if succeeds and (old self).agrees_with_flows(incoming) { @agrees_with_flows(incoming) }
+  claim if succeeds {
+    added = writes_in(events[min((old events).size, events.size)..])
+    writes_in(events) == writes_in(old events) + added
+      and lines_and_sizes(@writes) == lines_and_sizes(old @writes) + added
+  }
 
   step = @steps.get(@steps_done) else return false
   match step.action {

@@ -14,6 +14,11 @@ pub type Event =
 
 pub type AckReason = second_segment | with_data | timer
 
+// The line and the size of each write.
+pub spec fn writes_in(events: [Event]) -> [(Int, Int)] {
+  events.flat_map(event => if event is :wrote(line, bytes) { [(line, Int(bytes))] } else { [] })
+}
+
 pub spec fn sends_in(events: [Event]) -> [Burst] {
   events.flat_map(event => if event is :sent(burst) { [burst] } else { [] })
 }

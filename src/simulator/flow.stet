@@ -165,6 +165,8 @@ pub fn Flow.take_ack(edit self, now: NonNegative) -> Bool {
 // Returns how long it is from `now` until something arrives or the held acknowledgment is due, or
 // none if nothing is on its way.
 pub fn Flow.time_to_next_event(self, now: NonNegative) -> Int? {
+  claim (result is none) == (@progress.acked == @progress.sent)
+
   data = @bursts.get(@bursts_arrived).map(burst => @rules.latency - (now - burst.sent_at))
   ack = @acks.first().map(first => @rules.latency - (now - first.sent_at))
   timer: Int? = if @progress.holds_ack() {

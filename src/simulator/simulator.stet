@@ -3,9 +3,13 @@ pub module
 
 part proofs/record
 
-import script { NonNegative, Plan, Script, Side }
-import ./endpoint { Endpoint, Outcome, Write }
-import ./event { Event, arrivals_in, bytes_written, explains_receiver, explains_sender, sends_in }
+import script {
+  NonNegative, Plan, Script, Side, Step, bytes_to_read, bytes_to_write, planned_writes,
+}
+import ./endpoint { Endpoint, Outcome, Write, are_end_to_end, lines_and_sizes }
+import ./event {
+  Event, arrivals_in, bytes_written, explains_receiver, explains_sender, sends_in, writes_in,
+}
 import ./flow { Flow, Progress, Rules, TooLarge, end_of, is_full_or_one_short, sooner }
 
 // What one end did in a frame, and how that left the stream that it sends.
@@ -23,7 +27,7 @@ pub fn Frame.activity(self, side: Side) -> read Activity {
 }
 
 // What's known of one end for the run as a whole.
-pub data Account { rules: Rules, writes: List<Write>, outcome: Outcome }
+pub data Account { rules: Rules, writes: List<Write>, steps_done: Size, outcome: Outcome }
 
 // Whatever the sender holds at the end of the frame is a short segment that has to wait for an
 // acknowledgment, and the timer of any acknowledgment that the receiver holds is still running.
@@ -108,6 +112,11 @@ pub type Run {
   claim limits_short_segments(@frames, :client, @client.rules)
   claim limits_short_segments(@frames, :server, @server.rules)
 
+  // An account lists the writes that the frames show, each with its place in the stream.
+  claim lines_and_sizes(@client.writes) == writes_in(events_of(@frames, :client))
+  claim lines_and_sizes(@server.writes) == writes_in(events_of(@frames, :server))
+  claim are_end_to_end(@client.writes) and are_end_to_end(@server.writes)
+
 pub fn Run.account(self, side: Side) -> read Account {
   match side {
     :client => @client
@@ -136,6 +145,31 @@ spec fn has_settings(rules: Rules, script: Script, sender: Plan, receiver: Plan)
     and rules.ack_delay == receiver.ack_delay
 }
 
+// The run shows just the writes among the steps that the side took, and their total is delivered.
+spec fn delivers_writes(run: Run, side: Side, steps: [Step]) -> Bool {
+  done = run.account(side).steps_done
+  done <= steps.size
+    and writes_in(events_of(run.frames, side)) == planned_writes(steps[..done])
+    and run.last_frame().activity(side).progress.delivered == bytes_to_write(steps[..done])
+}
+
+// The side took all its steps, or else those before the first read that the peer's writes can't
+// meet.
+spec fn goes_as_far_as_it_can(run: Run, side: Side, steps: [Step]) -> Bool {
+  done = run.account(side).steps_done
+  available = bytes_written(events_of(run.frames, side.peer()))
+  done <= steps.size
+    and bytes_to_read(steps[..done]) <= available
+    and match run.account(side).outcome {
+      :finished(_) => done == steps.size
+      :still_reading(line, missing) => done < steps.size
+        and steps[done].line == line
+        and steps[done].action is :read(bytes)
+        and missing == bytes_to_read(steps[..done]) + bytes - available
+        and missing > 0
+    }
+}
+
 // Runs until nothing more can happen. A millisecond in which nothing arrives, wakes or is due is
 // the same as the one before it, so those are recorded together.
 pub fn run(script: Script) -> Run fails TooLarge {
@@ -143,6 +177,17 @@ pub fn run(script: Script) -> Run fails TooLarge {
   claim if succeeds {
     has_settings(result.client.rules, script, script.client, script.server)
       and has_settings(result.server.rules, script, script.server, script.client)
+  }
+
+  // Each side makes its script's writes, and stops early only at a read that can never end.
+  claim if succeeds {
+    delivers_writes(result, :client, script.client.steps)
+      and delivers_writes(result, :server, script.server.steps)
+  }
+
+  claim if succeeds {
+    goes_as_far_as_it_can(result, :client, script.client.steps)
+      and goes_as_far_as_it_can(result, :server, script.server.steps)
   }
 
   // The run doesn't end until every byte that was written has been delivered.
@@ -176,6 +221,11 @@ pub fn run(script: Script) -> Run fails TooLarge {
 
     invariant is_record_of(frames, :client, client.outgoing)
     invariant is_record_of(frames, :server, server.outgoing)
+    invariant client.steps == script.client.steps and server.steps == script.server.steps
+    invariant client.agrees_with_flows(server.outgoing)
+      and server.agrees_with_flows(client.outgoing)
+    invariant lines_and_sizes(client.writes) == writes_in(events_of(frames, :client))
+    invariant lines_and_sizes(server.writes) == writes_in(events_of(frames, :server))
 
     spec upstream = client.outgoing
     spec downstream = server.outgoing
@@ -212,6 +262,9 @@ pub fn run(script: Script) -> Run fails TooLarge {
     }
   }
 
+  // With nothing left to acknowledge, anything that was still held would be allowed to go.
+  prove client.outgoing.progress.acked == client.outgoing.progress.sent
+  prove server.outgoing.progress.acked == server.outgoing.progress.sent
   proof record_ends(frames, :client, client.outgoing)
   proof record_ends(frames, :server, server.outgoing)
   Run { client: account(client, server), server: account(server, client), frames }
@@ -222,5 +275,10 @@ fn later(now: NonNegative, ms: NonNegative) -> NonNegative {
 }
 
 fn account(end: Endpoint, peer: Endpoint) -> Account {
-  Account { rules: end.outgoing.rules, writes: end.writes, outcome: end.outcome(peer.outgoing) }
+  Account {
+    rules: end.outgoing.rules,
+    writes: end.writes,
+    steps_done: end.steps_done,
+    outcome: end.outcome(peer.outgoing),
+  }
 }

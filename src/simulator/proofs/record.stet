@@ -20,6 +20,8 @@ proof fn record_grows(frames: [Frame], frame: Frame, sender: Side, before: Flow,
   require after.bursts == before.bursts + sends_in(frame.activity(sender).events)
   require after.arrived() == before.arrived() + arrivals_in(frame.activity(sender.peer()).events)
   claim is_record_of(frames + [frame], sender, after)
+  claim writes_in(events_of(frames + [frame], sender))
+    == writes_in(events_of(frames, sender)) + writes_in(frame.activity(sender).events)
 
   prove events_of(frames + [frame], sender)
     == events_of(frames, sender) + frame.activity(sender).events
@@ -31,5 +33,6 @@ proof fn record_ends(frames: [Frame], sender: Side, flow: Flow) {
   require is_record_of(frames, sender, flow)
   require flow.progress.delivered == flow.progress.written
   claim counts_its_events(frames, sender) and delivers_once(frames, sender)
+  claim bytes_written(events_of(frames, sender)) == flow.progress.written
   claim limits_short_segments(frames, sender, flow.rules)
 }
