@@ -2,7 +2,7 @@
 pub module
 
 import script { NonNegative, Side }
-import simulator { Activity, Frame, Run, nothing_may_go }
+import simulator { Activity, Frame, Run, follows, nothing_may_go }
 import simulator/flow { Progress, Rules }
 
 pub type Pattern =
@@ -27,14 +27,38 @@ spec fn waits_both_ways(rules: Rules, progress: Progress, frame_end: Int) -> Boo
     and nothing_may_go(rules, progress, frame_end)
 }
 
-spec fn is_mutual_wait(run: Run, frame: Frame) -> Bool {
-  is_silent = every event in frame.client.events + frame.server.events {
-    event is not :sent(_) | :sent_ack(_)
-  }
+spec fn is_waiting(run: Run, frame: Frame, sender: Side) -> Bool {
+  waits_both_ways(run.account(sender).rules, frame.activity(sender).progress, frame.end)
+}
 
-  is_silent
-    and (waits_both_ways(run.client.rules, frame.client.progress, frame.end)
-      or waits_both_ways(run.server.rules, frame.server.progress, frame.end))
+spec fn is_silent(frame: Frame) -> Bool {
+  every event in frame.client.events + frame.server.events { event is not :sent(_) | :sent_ack(_) }
+}
+
+spec fn is_mutual_wait(run: Run, frame: Frame) -> Bool {
+  is_silent(frame) and (is_waiting(run, frame, :client) or is_waiting(run, frame, :server))
+}
+
+// In this frame the cause's sender is stuck and holds that many bytes, the first of which is from
+// the write on that line.
+spec fn is_true_of(run: Run, frame: Frame, cause: Cause) -> Bool {
+  progress = frame.activity(cause.sender).progress
+  is_waiting(run, frame, cause.sender)
+    and cause.held_bytes == progress.written - progress.sent
+    and any write in run.account(cause.sender).writes {
+      write.line == cause.line
+        and write.start <= progress.sent < write.end
+        and (cause.pattern is :small_write) == (write.start == progress.sent)
+    }
+}
+
+spec fn blames_once(causes: [Cause], sender: Side) -> Bool {
+  causes.count(cause => cause.sender == sender) == 1
+}
+
+spec fn blames_all_who_wait(run: Run, frame: Frame, causes: [Cause]) -> Bool {
+  (if is_waiting(run, frame, :client) { blames_once(causes, :client) })
+    and (if is_waiting(run, frame, :server) { blames_once(causes, :server) })
 }
 
 pub fn find_stalls(run: Run) -> List<Stall> {
@@ -65,11 +89,39 @@ pub fn find_stalls(run: Run) -> List<Stall> {
     stall.causes.size > 0 and every cause in stall.causes { run.account(cause.sender).rules.nagle }
   }
 
+  // Each cause is true as of the stall's last millisecond.
+  claim every stall in result {
+    any frame in run.frames {
+      frame.end == stall.end and every cause in stall.causes { is_true_of(run, frame, cause) }
+    }
+  }
+
+  // A sender that's stuck at any time during a stall has one of its causes.
+  claim every stall in result {
+    every frame in run.frames {
+      if frame.start < stall.end and stall.start < frame.end {
+        blames_all_who_wait(run, frame, stall.causes)
+      }
+    }
+  }
+
   var stalls = List<Stall>()
   for at, frame in run.frames {
     invariant every stall in stalls { at > 0 and stall.end <= run.frames[at - 1].end }
     invariant every i in 0..stalls.size {
       every j in i + 1..stalls.size { stalls[i].end < stalls[j].start }
+    }
+
+    invariant every stall in stalls {
+      every earlier in run.frames {
+        if earlier.start < stall.end and stall.start < earlier.end {
+          blames_all_who_wait(run, earlier, stall.causes)
+        }
+      }
+    }
+
+    invariant if stalls.last() is some(last) and last.end == run.frames[at - 1].end {
+      every cause in last.causes { is_waiting(run, run.frames[at - 1], cause.sender) }
     }
 
     if not is_stalled(frame) { continue }
@@ -78,6 +130,8 @@ pub fn find_stalls(run: Run) -> List<Stall> {
     causes = causes_in(run, frame)
     var start = frame.start
     if stalls.last() is some(last) and last.end == frame.start {
+      proof stays_stuck(run, at, :client)
+      proof stays_stuck(run, at, :server)
       start = last.start
       stalls.pop()
     }
@@ -86,6 +140,14 @@ pub fn find_stalls(run: Run) -> List<Stall> {
   }
 
   stalls
+}
+
+proof fn stays_stuck(run: Run, at: Int, sender: Side) {
+  require 1 <= at < run.frames.size
+  require is_silent(run.frames[at])
+  claim if is_waiting(run, run.frames[at - 1], sender) { is_waiting(run, run.frames[at], sender) }
+
+  prove follows(run.frames[at - 1].activity(sender).progress, run.frames[at], sender)
 }
 
 fn is_stalled(frame: Frame) -> Bool {
@@ -104,6 +166,10 @@ fn has_sends(activity: Activity) -> Bool {
 }
 
 fn causes_in(run: Run, frame: Frame) -> List<Cause> {
+  proved require run.frames.has(frame)
+  claim every cause in result { is_true_of(run, frame, cause) }
+  claim blames_all_who_wait(run, frame, result)
+
   Side.all.filter_map(sender => cause_of(run, sender, frame.activity(sender).progress))
 }
 
