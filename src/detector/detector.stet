@@ -18,6 +18,13 @@ pub data Stall { start: NonNegative, end: NonNegative, causes: List<Cause> } whe
 
 pub fn Stall.length(self) -> Int { @end - @start }
 
+// Each stall ends before the next begins, with a gap between them.
+pub spec fn are_in_order(stalls: [Stall]) -> Bool {
+  every i in 0..stalls.size {
+    every j in i + 1..stalls.size { stalls[i].end < stalls[j].start }
+  }
+}
+
 // The sender has bytes that it may not send until its last segment is acknowledged. The receiver
 // has that segment, and may not send the acknowledgment yet.
 spec fn waits_both_ways(rules: Rules, progress: Progress, frame_end: Int) -> Bool {
@@ -77,10 +84,7 @@ pub fn find_stalls(run: Run) -> List<Stall> {
   }
 
   // The stalls are in order, don't overlap or touch, and fit in the run.
-  claim every i in 0..result.size {
-    every j in i + 1..result.size { result[i].end < result[j].start }
-  }
-
+  claim are_in_order(result)
   claim every stall in result { stall.end <= run.length() }
   claim result.sum(stall => stall.end - stall.start) <= run.length()
 
@@ -108,10 +112,7 @@ pub fn find_stalls(run: Run) -> List<Stall> {
   var stalls = List<Stall>()
   for at, frame in run.frames {
     invariant every stall in stalls { at > 0 and stall.end <= run.frames[at - 1].end }
-    invariant every i in 0..stalls.size {
-      every j in i + 1..stalls.size { stalls[i].end < stalls[j].start }
-    }
-
+    invariant are_in_order(stalls)
     invariant every stall in stalls {
       every earlier in run.frames {
         if earlier.start < stall.end and stall.start < earlier.end {
