@@ -69,6 +69,8 @@ spec fn blames_all_who_wait(run: Run, frame: Frame, causes: [Cause]) -> Bool {
 }
 
 pub fn find_stalls(run: Run) -> List<Stall> {
+  claim never panics
+
   // Every millisecond of a stall is a mutual wait.
   claim every stall in result {
     every frame in run.frames {

@@ -27,6 +27,25 @@ pub spec fn are_end_to_end(writes: [Write]) -> Bool {
 // How far a program got through its steps.
 pub type Outcome = finished(at: NonNegative) | still_reading(line: Int, missing_bytes: Int)
 
+// The program took all its steps, or else those before the first read that needs more than the
+// `available` bytes which its peer wrote.
+internal spec fn is_right_outcome(
+  outcome: Outcome,
+  steps: [Step],
+  done: Int,
+  available: Int,
+) -> Bool {
+  opaque
+  0 <= done <= steps.size and bytes_to_read(steps[..done]) <= available and match outcome {
+    :finished(_) => done == steps.size
+    :still_reading(line, missing) => done < steps.size
+      and steps[done].line == line
+      and steps[done].action is :read(bytes)
+      and missing == bytes_to_read(steps[..done]) + bytes - available
+      and missing > 0
+  }
+}
+
 internal type Endpoint {
   internal outgoing: Flow,
   internal readonly writes: List<Write> = [],
@@ -105,7 +124,7 @@ internal fn Endpoint.act(edit self, edit incoming: Flow, now: NonNegative) -> Li
   claim if succeeds { is_senders_change(result, old @outgoing, @outgoing) }
   claim if succeeds { is_receivers_change(result, old incoming, incoming, now) }
   claim if succeeds { not @outgoing.rules.lets_data_go(@outgoing.progress) }
-  claim if succeeds { @steps == old @steps and @cannot_read(incoming) }
+  claim if succeeds { identical(@steps, old @steps) and @cannot_read(incoming) }
   claim if succeeds {
     lines_and_sizes(@writes) == lines_and_sizes(old @writes) + writes_in(result)
   }
@@ -125,6 +144,7 @@ internal fn Endpoint.act(edit self, edit incoming: Flow, now: NonNegative) -> Li
 
   // The socket sends after each step, since it can't know that another write is about to follow.
   loop {
+    decreases @steps.size - @steps_done
     invariant is_senders_change(events, old @outgoing, @outgoing)
     invariant is_receivers_change(events, old incoming, incoming, now)
     invariant lines_and_sizes(@writes) == lines_and_sizes(old @writes) + writes_in(events)
@@ -173,6 +193,8 @@ fn Endpoint.transmit(edit self, edit incoming: Flow, now: NonNegative, edit even
   claim not @outgoing.rules.lets_data_go(@outgoing.progress)
 
   while @outgoing.send(now) is some(burst) {
+    decreases @outgoing.progress.held_bytes()
+
     events.push(:sent(burst))
     acknowledge(edit incoming, :with_data, now, edit events)
   }
@@ -233,6 +255,9 @@ fn Endpoint.time_to_wake(self, now: NonNegative) -> Int? {
 
 // Call this once nothing more can happen.
 internal fn Endpoint.outcome(self, incoming: Flow) -> Outcome {
+  proved require @agrees_with_flows(incoming) and @cannot_read(incoming)
+  claim is_right_outcome(result, @steps, @steps_done, incoming.progress.delivered)
+
   step = @steps.get(@steps_done) else return :finished(@last_step_done_at)
   :read(bytes) = step.action else panic("only a read can block forever")
   :still_reading(step.line, bytes - @unread_bytes(incoming))

@@ -3,10 +3,10 @@ pub module
 
 part proofs/record
 
-import script {
-  NonNegative, Plan, Script, Side, Step, bytes_to_read, bytes_to_write, planned_writes,
+import script { NonNegative, Plan, Script, Side, Step, bytes_to_write, planned_writes }
+import ./endpoint {
+  Endpoint, Outcome, Write, are_end_to_end, end_of_writes, is_right_outcome, lines_and_sizes,
 }
-import ./endpoint { Endpoint, Outcome, Write, are_end_to_end, lines_and_sizes }
 import ./event {
   Event, arrivals_in, bytes_written, explains_receiver, explains_sender, sends_in, writes_in,
 }
@@ -116,6 +116,10 @@ pub type Run {
   claim lines_and_sizes(@client.writes) == writes_in(events_of(@frames, :client))
   claim lines_and_sizes(@server.writes) == writes_in(events_of(@frames, :server))
   claim are_end_to_end(@client.writes) and are_end_to_end(@server.writes)
+  claim every frame in @frames {
+    frame.client.progress.written <= end_of_writes(@client.writes, @client.writes.size)
+      and frame.server.progress.written <= end_of_writes(@server.writes, @server.writes.size)
+  }
 
 pub fn Run.account(self, side: Side) -> read Account {
   match side {
@@ -147,32 +151,24 @@ spec fn has_settings(rules: Rules, script: Script, sender: Plan, receiver: Plan)
 
 // The run shows just the writes among the steps that the side took, and their total is delivered.
 spec fn delivers_writes(run: Run, side: Side, steps: [Step]) -> Bool {
+  opaque
   done = run.account(side).steps_done
   done <= steps.size
     and writes_in(events_of(run.frames, side)) == planned_writes(steps[..done])
     and run.last_frame().activity(side).progress.delivered == bytes_to_write(steps[..done])
 }
 
-// The side took all its steps, or else those before the first read that the peer's writes can't
-// meet.
 spec fn goes_as_far_as_it_can(run: Run, side: Side, steps: [Step]) -> Bool {
-  done = run.account(side).steps_done
+  opaque
   available = bytes_written(events_of(run.frames, side.peer()))
-  done <= steps.size
-    and bytes_to_read(steps[..done]) <= available
-    and match run.account(side).outcome {
-      :finished(_) => done == steps.size
-      :still_reading(line, missing) => done < steps.size
-        and steps[done].line == line
-        and steps[done].action is :read(bytes)
-        and missing == bytes_to_read(steps[..done]) + bytes - available
-        and missing > 0
-    }
+  is_right_outcome(run.account(side).outcome, steps, run.account(side).steps_done, available)
 }
 
 // Runs until nothing more can happen. A millisecond in which nothing arrives, wakes or is due is
 // the same as the one before it, so those are recorded together.
 pub fn run(script: Script) -> Run fails TooLarge {
+  claim terminates
+
   // Each direction has its sender's `nagle` and its receiver's delay.
   claim if succeeds {
     has_settings(result.client.rules, script, script.client, script.server)
@@ -201,6 +197,7 @@ pub fn run(script: Script) -> Run fails TooLarge {
   var server = Endpoint(rules_for(script, :server), script.server.steps)
   var frames = List<Frame>(), now: NonNegative = 0
   loop {
+    decreases Int.max_value() - now
     invariant client.outgoing.rules == rules_for(script, :client)
     invariant server.outgoing.rules == rules_for(script, :server)
     invariant if frames.size == 0 {
@@ -219,9 +216,15 @@ pub fn run(script: Script) -> Run fails TooLarge {
         and nothing_may_go(server.outgoing.rules, frame.server.progress, frame.end)
     }
 
+    invariant every frame in frames {
+      frame.client.progress.written <= client.outgoing.progress.written
+        and frame.server.progress.written <= server.outgoing.progress.written
+    }
+
     invariant is_record_of(frames, :client, client.outgoing)
     invariant is_record_of(frames, :server, server.outgoing)
-    invariant client.steps == script.client.steps and server.steps == script.server.steps
+    invariant identical(client.steps, script.client.steps)
+    invariant identical(server.steps, script.server.steps)
     invariant client.agrees_with_flows(server.outgoing)
       and server.agrees_with_flows(client.outgoing)
     invariant lines_and_sizes(client.writes) == writes_in(events_of(frames, :client))
@@ -267,7 +270,10 @@ pub fn run(script: Script) -> Run fails TooLarge {
   prove server.outgoing.progress.acked == server.outgoing.progress.sent
   proof record_ends(frames, :client, client.outgoing)
   proof record_ends(frames, :server, server.outgoing)
-  Run { client: account(client, server), server: account(server, client), frames }
+  whole = Run { client: account(client, server), server: account(server, client), frames }
+  proof end_keeps_to_steps(whole, :client, client, server, script.client.steps)
+  proof end_keeps_to_steps(whole, :server, server, client, script.server.steps)
+  whole
 }
 
 fn later(now: NonNegative, ms: NonNegative) -> NonNegative {
@@ -275,6 +281,8 @@ fn later(now: NonNegative, ms: NonNegative) -> NonNegative {
 }
 
 fn account(end: Endpoint, peer: Endpoint) -> Account {
+  proved require end.agrees_with_flows(peer.outgoing) and end.cannot_read(peer.outgoing)
+
   Account {
     rules: end.outgoing.rules,
     writes: end.writes,

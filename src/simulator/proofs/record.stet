@@ -34,5 +34,20 @@ proof fn record_ends(frames: [Frame], sender: Side, flow: Flow) {
   require flow.progress.delivered == flow.progress.written
   claim counts_its_events(frames, sender) and delivers_once(frames, sender)
   claim bytes_written(events_of(frames, sender)) == flow.progress.written
+  claim progress_after(frames, frames.size, sender) == flow.progress
   claim limits_short_segments(frames, sender, flow.rules)
+}
+
+proof fn end_keeps_to_steps(run: Run, side: Side, end: Endpoint, peer: Endpoint, steps: [Step]) {
+  require identical(end.steps, steps) and end.agrees_with_flows(peer.outgoing)
+  require run.account(side).writes == end.writes and run.account(side).steps_done == end.steps_done
+  require is_right_outcome(
+    run.account(side).outcome,
+    end.steps,
+    end.steps_done,
+    peer.outgoing.progress.delivered,
+  )
+  require run.last_frame().activity(side).progress.delivered == end.outgoing.progress.written
+  require bytes_written(events_of(run.frames, side.peer())) == peer.outgoing.progress.delivered
+  claim delivers_writes(run, side, steps) and goes_as_far_as_it_can(run, side, steps)
 }
