@@ -74,7 +74,8 @@ spec fn is_next_stall(stalls: [Stall], index: Int, now: Int) -> Bool {
   0 <= index <= stalls.size and every i, stall in stalls { (stall.end <= now) == (i < index) }
 }
 
-fn draw_row<E>(
+// This runs for every millisecond, so a row with no mark builds no notes.
+inline fn draw_row<E>(
   layout: Layout,
   now: Int,
   columns: Str,
@@ -82,9 +83,9 @@ fn draw_row<E>(
   events: Str,
   add_line: fn(Str) fails E,
 ) fails E {
-  var notes = if mark is some(found) { found.text(now) } else { "" }
-  if not notes.is_empty() and not events.is_empty() { notes.add("; ") }
-  notes.add(events)
+  found = mark else return add_line(layout.row("{now}", columns, events))
+  var notes = found.text(now)
+  if not events.is_empty() { notes.add("; {events}") }
   add_line(layout.row("{now}", columns, notes))
 }
 
