@@ -49,3 +49,8 @@ test "both ends stuck on the tails of large writes" {
      3  5 B + ack |     | 2 B + ack  # stall 1, 2 of 2 ms
     """
 }
+
+test "the time column is just wide enough for the last millisecond" {
+  (wait, first_row) = each((99, " 0         |     |"), (100, "  0         |     |"))
+  expect table_for(["client wait {wait}"]).lines()[1] == first_row
+}
