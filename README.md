@@ -67,18 +67,54 @@ acknowledgment, and neither end sends anything. The time that the segment and th
 spend on the wire isn't counted.
 
 ## What's proved
-For every script that runs to its end:
-- The bytes that a socket accepts are delivered once and in order, and all of them before the run
-  ends.
-- With `nagle on`, a sender never has more than one unacknowledged short segment.
-- In every millisecond of a stall, one end holds bytes that it may not send, and the other holds
-  an acknowledgment whose delay hasn't run out. No stalled millisecond of the recorded run is missed.
+The proofs start from the settings and steps that were read from the script, and stop at the
+recorded run, its stalls, and which rows are drawn and marked. They hold whenever the simulation
+succeeds.
+
+Of the run:
+- Each direction has the script's segment size and latency, its sender's `nagle` and its receiver's
+  `ack-delay`.
+- The recorded writes are the script's, with their lines and sizes, in order. A side stops early
+  only at a `read` that needs more than its peer wrote, and that line and shortfall are right.
+- The recorded sends cover the written bytes with no gap and no repeat, and the peer's recorded
+  arrivals are those same sends, in order. All of them arrive before the run ends.
+- In every millisecond, the counts of bytes written, sent and delivered move by just what the events
+  say. An acknowledgment is sent or received just when an event says so, and its delay is counted
+  from the latest arrival.
+- With `nagle on`, no millisecond ends with two short segments that a sender has sent and that
+  aren't acknowledged.
+
+Of the stalls:
+- In every millisecond of a stall, one end holds bytes that it may not send, the other holds an
+  acknowledgment whose delay hasn't run out, and neither sends anything. No such millisecond is
+  missed.
 - Stalls never overlap, and add up to no more than the length of the run.
-- Every stall has a cause, and never blames a socket that has `nagle off`.
+- Every stall has a cause, and never blames a socket that has `nagle off`. A sender that's stuck at
+  any time during the stall has exactly one.
+- As of the stall's last millisecond, a cause's sender is stuck and holds the amount that's given.
+  Its line is the write with the first held byte, and it's called a small write just if none of that
+  write has been sent.
+- Finding the stalls never panics.
+
+Of the timeline, one row is drawn for each millisecond, in order. A row gets the mark of the stall
+that it's in, and otherwise gets none. Turning that into text is only tested.
+
+The simulation can't loop forever, though the only bound that's proved is the 63-bit clock.
+
+## What's checked as it runs
+The simulator panics if an end leaves something undone that was due, or if the run ends at a step
+that isn't a `read`. Arithmetic and indexes that aren't proved safe are checked too.
 
 ## What's only tested
 Generated scripts are compared with a plain model that moves numbered bytes one segment and one
-millisecond at a time. That covers that each setting and step reaches the right socket, when things
-are sent, arrive and are acknowledged, that a run ends, the line and pattern in a cause, and that
-the timeline has one row for each millisecond with the right ones marked. Mistakes in a script, the
-rest of the wording, the summary and the pager are tested by examples.
+millisecond at a time. That covers:
+- reading a script's text into its settings, steps and line numbers;
+- the timing: how long segments, acknowledgments and waits take, when a read ends, and which
+  arrivals and sends cause an acknowledgment;
+- that a run succeeds, and ends when it should;
+- the whole text of every row: what each end holds, the wire, the mark and the events;
+- every figure and cause in the summary, and which advice it gives;
+- the exit code and the message for a read that never ends.
+
+Those scripts have small numbers. Large ones, the 63-bit limits, defaults, mistakes in a script, the
+rest of the wording and the pager are tested by examples. Nothing is compared with a real TCP stack.

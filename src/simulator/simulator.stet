@@ -69,8 +69,7 @@ pub spec fn delivers_once(frames: [Frame], sender: Side) -> Bool {
     and arrivals_in(events_of(frames, sender.peer())) == sends
 }
 
-// Of the short segments that the frames show being sent, how many has the sender no acknowledgment
-// of?
+// How many of the short segments that the frames show are unacknowledged at the end of them.
 pub spec fn unacked_short_segments(frames: [Frame], sender: Side, rules: Rules) -> Int {
   acked = progress_after(frames, frames.size, sender).acked
   sends_in(events_of(frames, sender))
