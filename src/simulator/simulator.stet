@@ -26,6 +26,10 @@ pub fn Frame.activity(self, side: Side) -> read Activity {
   }
 }
 
+pub spec fn is_single_or_quiet(frame: Frame) -> Bool {
+  frame.end == frame.start + 1 or frame.client.events.size + frame.server.events.size == 0
+}
+
 // What's known of one end for the run as a whole.
 pub data Account { rules: Rules, writes: List<Write>, steps_done: Size, outcome: Outcome }
 
@@ -94,6 +98,9 @@ pub type Run {
   claim every i in 0..@frames.size {
     every j in i + 1..@frames.size { @frames[i].end <= @frames[j].start }
   }
+
+  // An event belongs to one millisecond, so the timeline shows it on one row.
+  claim every frame in @frames { is_single_or_quiet(frame) }
 
   // Neither end ever holds on to something that it's allowed to send.
   claim every frame in @frames {
@@ -220,6 +227,7 @@ pub fn run(script: Script) -> Run fails TooLarge {
         and frame.server.progress.written <= server.outgoing.progress.written
     }
 
+    invariant every frame in frames { is_single_or_quiet(frame) }
     invariant is_record_of(frames, :client, client.outgoing)
     invariant is_record_of(frames, :server, server.outgoing)
     invariant identical(client.steps, script.client.steps)
