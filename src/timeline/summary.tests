@@ -50,3 +50,11 @@ test "a read that never ends is named" {
   expect summary_for(["client write 30", "server read 50"]).lines()[2]
     == "The server wrote 0 B (0 B delivered), and never finished: its read (line 2) is 20 B short."
 }
+
+test "a message in many small writes gets the advice to send it in one" {
+  // The second full segment takes 20 B of the last write. As one write, this doesn't stall.
+  text = summary_for(List.filled(31, "client write 100"))
+  expect text.contains("80 B  client holds a small write (line 31)")
+  expect text.contains(advice(:small_write)) and not text.contains(advice(:leftover_tail))
+  expect summary_for(["client write 3100"]).contains("No stalls")
+}
