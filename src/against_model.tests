@@ -82,8 +82,9 @@ test "a stall's causes are the writes that were stuck during it" (scenario: Scen
     if cause is some(found) {
       held = history[stall.end - 1][index].buffer
       start = bytes_written(text.lines()[..found.line - 1], found.sender)
-      expect start <= held[0] < bytes_written(text.lines()[..found.line], found.sender)
-      expect (found.pattern is :small_write) == (start == held[0])
+      end = bytes_written(text.lines()[..found.line], found.sender)
+      expect start <= held[0] < end
+      expect (found.pattern is :small_write) == (end - start < scenario.segment_size)
       expect found.held_bytes == held.size
     }
   }

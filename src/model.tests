@@ -45,6 +45,7 @@ pub data Host {
   wakes: Int? = none,
   written: Int = 0,
   line_of_byte: List<Int> = [],  // the line that wrote each
+  small_lines: List<Int> = [],   // those that wrote less than a segment
   buffer: List<Int> = [],
   unacked: List<List<Int>> = [],
   wire: List<Packet> = [],  // from this host to the other
@@ -118,6 +119,7 @@ fn Host.tick(edit self, edit peer: Host, scenario: Scenario, party: Party, now: 
         @events.push("writes {bytes} B (line {line})")
         for number in @written..@written + bytes { @buffer.push(number) }
         @line_of_byte.grow_by(bytes, line)
+        if bytes < scenario.segment_size { @small_lines.push(line) }
         @written += bytes
         @flush(scenario, party, now)
       }

@@ -27,8 +27,7 @@ fn causes(history: [[Host; 2]], stall: Stall) -> Text {
     .map(index => {
       host = history[stall.end - 1][index]
       line = host.line_of_byte[host.buffer[0]]
-      is_whole = host.line_of_byte.find(line) == host.buffer[0]
-      held = if is_whole { "a small write" } else { "the tail of a write" }
+      held = if host.small_lines.has(line) { "a small write" } else { "the tail of a write" }
       "{names[index]} holds {held} (line {line})"
     })
     .join(", and ")

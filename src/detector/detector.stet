@@ -47,7 +47,7 @@ spec fn is_mutual_wait(run: Run, frame: Frame) -> Bool {
 }
 
 // In this frame the cause's sender is stuck and holds that many bytes, the first of which is from
-// the write on that line.
+// the write on that line. A write is small if it's shorter than a segment.
 spec fn is_true_of(run: Run, frame: Frame, cause: Cause) -> Bool {
   progress = frame.activity(cause.sender).progress
   is_waiting(run, frame, cause.sender)
@@ -55,7 +55,8 @@ spec fn is_true_of(run: Run, frame: Frame, cause: Cause) -> Bool {
     and any write in run.account(cause.sender).writes {
       write.line == cause.line
         and write.start <= progress.sent < write.end
-        and (cause.pattern is :small_write) == (write.start == progress.sent)
+        and (cause.pattern is :small_write)
+          == (write.end - write.start < run.account(cause.sender).rules.segment_size)
     }
 }
 

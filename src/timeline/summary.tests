@@ -58,3 +58,10 @@ test "a message in many small writes gets the advice to send it in one" {
   expect text.contains(advice(:small_write)) and not text.contains(advice(:leftover_tail))
   expect summary_for(["client write 3100"]).contains("No stalls")
 }
+
+type SmallSize = Int where 1 <= it <= 9
+
+test "a script with only small writes is never told about tails" (sizes: List<SmallSize>) {
+  writes = sizes.map(size => "client write {size}").join("\n")
+  expect not summary_for(["segment 10", writes]).contains("tail")
+}
