@@ -33,6 +33,7 @@
   length counts its rows, including the one for 0 ms, so a script with no steps lasts 1 ms.
 - If a setting is given twice, the later line wins.
 - A cause names the write with the first held byte. The summary's `held` is the amount at the
-  stall's end, and includes later writes that queued behind it.
+  stall's end, and includes later writes that queued behind it. A write that's shorter than a
+  segment is "a small write" even if part of it has gone, so only a larger one has a "tail".
 - A number, a side's total bytes and the run's length each have to fit in 63 bits, or the program
   exits with 2. There's no other limit.

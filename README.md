@@ -92,8 +92,8 @@ Of the stalls:
 - Every stall has a cause, and never blames a socket that has `nagle off`. A sender that's stuck at
   any time during the stall has exactly one.
 - As of the stall's last millisecond, a cause's sender is stuck and holds the amount that's given.
-  Its line is the write with the first held byte, and it's called a small write just if none of that
-  write has been sent.
+  Its line is the write with the first held byte, and it's called a small write just if that write
+  is shorter than a segment.
 - Finding the stalls never panics.
 
 Of the timeline, one row is drawn for each millisecond, in order. A row gets the mark of the stall

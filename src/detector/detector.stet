@@ -6,8 +6,8 @@ import simulator { Activity, Frame, Run, follows, nothing_may_go }
 import simulator/flow { Progress, Rules }
 
 pub type Pattern =
-  | small_write    // the whole write is held, behind an earlier one
-  | leftover_tail  // the write's full segments went, and the rest of it is held
+  | small_write    // it's shorter than a segment, though its start may have filled an earlier one
+  | leftover_tail  // it's a segment or more, and what didn't fit in full segments is held
 
 // `line` is that of the write with the first held byte. `held_bytes` is as of the stall's end, and
 // includes any later writes that queued behind that one.
@@ -179,11 +179,12 @@ fn causes_in(run: Run, frame: Frame) -> List<Cause> {
 
 fn cause_of(run: Run, sender: Side, progress: Progress) -> Cause? {
   if not is_stuck(progress) { return none }
-  writes = run.account(sender).writes
-  write = writes[writes.partition_point(made => made.end <= progress.sent)]
+  account = run.account(sender)
+  write = account.writes[account.writes.partition_point(made => made.end <= progress.sent)]
+  is_small = write.end - write.start < account.rules.segment_size
   Cause {
     sender,
-    pattern: if write.start == progress.sent { :small_write } else { :leftover_tail },
+    pattern: if is_small { :small_write } else { :leftover_tail },
     line: write.line,
     held_bytes: progress.held_bytes(),
   }
