@@ -23,6 +23,15 @@ test "a script that can't be read or has a mistake exits with 2" with scenarios 
   })
 }
 
+test "a script whose lines end in CR alone isn't taken for one long comment" with scenarios {
+  with_script("# two writes\rclient write 100\rclient write 50\r", () => {
+    expect run_command("script") == CommandResult {
+      exit_code: 2,
+      stderr: "stalls: line 1: a line has to end with LF or CR LF, and not another line break\n",
+    }
+  })
+}
+
 test "a run that's too long to count exits with 2" with scenarios {
   with_script("client wait 9223372036854775807", () => {
     expect run_command("script") == CommandResult {
