@@ -76,3 +76,23 @@ test "damaged text is read or refused" (position: u16, new_byte: u8?) {
     expect 1 <= mistake.line <= source.count(byte => byte == '\n') + 1
   }
 }
+
+// These are all the line breaks that Unicode has.
+const line_breaks = ["\n", "\r\n", "\r", "\u{b}", "\u{c}", "\u{85}", "\u{2028}", "\u{2029}"]
+
+test "however a line ends, the step after it is read or the line is refused" (comment: Text) {
+  step_first = each("", "server wait 1 ")
+  first_line = "{step_first}# {comment.lines().first() else ""}"
+  script = parse("{first_line}{each(line_breaks)}client write 7") catch e {
+    expect e.line == 1
+    return
+  }
+
+  expect script.client.steps == [Step { line: 2, action: :write(7) }]
+}
+
+test "a comment may have any other text, and a line may end in spare breaks" {
+  line = each("# é — 数据\t#", "# doubled\r\r", "\u{c}", "\u{c}# a new page")
+  expect parse("{line}\nclient write 7") == parse("\nclient write 7")
+  expect parse(concat(["# Latin-1: ", [0xe9, 0x85]])) == parse("")
+}
