@@ -31,6 +31,8 @@
   held.
 - A run lasts until the last acknowledgment arrives, which may be well after both sides finish. Its
   length counts its rows, including the one for 0 ms, so a script with no steps lasts 1 ms.
+- A line ends with LF or CR LF. Any other line break inside it, such as a lone CR, is a mistake even
+  in a comment, since what follows it would look like a step.
 - If a setting is given twice, the later line wins.
 - A cause names the write with the first held byte. The summary's `held` is the amount at the
   stall's end, and includes later writes that queued behind it. A write that's shorter than a

@@ -3,6 +3,9 @@ pub module
 
 const byte_order_mark = "\u{feff}"
 
+// An editor may start a new line at any of these, so a comment that ran past one could hide a step.
+const other_line_breaks = ["\r", "\u{b}", "\u{c}", "\u{85}", "\u{2028}", "\u{2029}"]
+
 pub type Positive = Int where it >= 1
 pub type NonNegative = Int where it >= 0
 
@@ -52,6 +55,7 @@ pub fn Script.plan(self, side: Side) -> edit Plan {
 
 pub table Problem | message: Str {
   not_utf8        | "the text isn't UTF-8"
+  odd_line_break  | "a line has to end with LF or CR LF, and not another line break"
   unknown_word    | "expected write, read, wait, segment, latency, nagle or ack-delay"
   not_one_value   | "expected exactly one value, as in `client write 100` or `nagle off`"
   needs_side      | "a step has to begin with client or server"
@@ -69,14 +73,15 @@ pub fn parse(source: [u8]) -> Script fails BadLine {
   var script = Script {}, line = 0
   for bytes in (source.strip_prefix(byte_order_mark) else source).split('\n') {
     line += 1
-    script.add_line(line, bytes.cut('#').0) catch problem { fail BadLine { line, problem } }
+    script.add_line(line, bytes.trim()) catch problem { fail BadLine { line, problem } }
   }
 
   script
 }
 
 fn Script.add_line(edit self, line: Int, bytes: [u8]) {
-  text = bytes.utf8() else fail Problem.not_utf8
+  if other_line_breaks.any(mark => bytes.contains(mark)) { fail Problem.odd_line_break }
+  text = bytes.cut('#').0.utf8() else fail Problem.not_utf8
   words = text.words().list()
   first = words.first() else return
   side = Side.from_name(first)
