@@ -32,6 +32,13 @@ test "a script whose lines end in CR alone isn't taken for one long comment" wit
   })
 }
 
+test "a misspelled side is told how a line begins" with scenarios {
+  with_script("clinet write 100\n", () => {
+    expect run_command("script").stderr
+      == "stalls: line 1: a line has to begin with client, server, segment, latency, nagle or ack-delay\n"
+  })
+}
+
 test "a run that's too long to count exits with 2" with scenarios {
   with_script("client wait 9223372036854775807", () => {
     expect run_command("script") == CommandResult {
