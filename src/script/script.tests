@@ -96,3 +96,16 @@ test "a comment may have any other text, and a line may end in spare breaks" {
   expect parse("{line}\nclient write 7") == parse("\nclient write 7")
   expect parse(concat(["# Latin-1: ", [0xe9, 0x85]])) == parse("")
 }
+
+test "a misspelled word is blamed, and not the rest of its line" (position: u8, letter: u8) {
+  good_line = each(every_kind_of_line.lines()).cut('#').0
+  var words: List<Text> = good_line.words().map(word => "{word}")
+  if words.is_empty() { return }
+
+  // Any word but the value gets an extra letter, and the message has to offer the right word.
+  index = each(0..words.size - 1)
+  meant = copy words[index]
+  words[index].insert(Int(position) % (meant.size + 1), "{Char('a' + letter % 26)}")
+  mistake = mistake_in(words.join(" ")) else panic("a misspelled line was read")
+  expect mistake.problem is not :not_one_value and mistake.problem.message.contains(meant)
+}
