@@ -56,6 +56,7 @@ pub fn Script.plan(self, side: Side) -> edit Plan {
 pub table Problem | message: Str {
   not_utf8        | "the text isn't UTF-8"
   odd_line_break  | "a line has to end with LF or CR LF, and not another line break"
+  unknown_start   | "a line has to begin with client, server, segment, latency, nagle or ack-delay"
   unknown_word    | "expected write, read, wait, segment, latency, nagle or ack-delay"
   not_one_value   | "expected exactly one value, as in `client write 100` or `nagle off`"
   needs_side      | "a step has to begin with client or server"
@@ -85,12 +86,14 @@ fn Script.add_line(edit self, line: Int, bytes: [u8]) {
   words = text.words().list()
   first = words.first() else return
   side = Side.from_name(first)
-  [word, value] = words[if side is none { 0 } else { 1 }..] else fail Problem.not_one_value
+  rest = words[if side is none { 0 } else { 1 }..]
+  word = rest.first() else fail Problem.not_one_value
+  values = rest[1..]
   match word {
-    "write" => @add_step(side, Step { line, action: :write(positive(value)) })
-    "read" => @add_step(side, Step { line, action: :read(positive(value)) })
-    "wait" => @add_step(side, Step { line, action: :wait(number(value)) })
-    else => @set(side, word, value)
+    "write" => @add_step(side, Step { line, action: :write(positive(only(values))) })
+    "read" => @add_step(side, Step { line, action: :read(positive(only(values))) })
+    "wait" => @add_step(side, Step { line, action: :wait(number(only(values))) })
+    else => @set(side, word, values)
   }
 }
 
@@ -99,18 +102,23 @@ fn Script.add_step(edit self, side: Side?, step: Step) {
 }
 
 // An option that names no side is for both.
-fn Script.set(edit self, side: Side?, word: Str, value: Str) {
+fn Script.set(edit self, side: Side?, word: Str, values: [Str]) {
   sides = Side.all.filter(one => side is none or side == one)
   match word {
     "segment" | "latency" if side is not none => fail Problem.has_side
-    "segment" => @segment_size = positive(value)
-    "latency" => @latency = positive(value)
-    "nagle" => for one in sides { @plan(one).nagle = is_on(value) }
-    "ack-delay" => for one in sides { @plan(one).ack_delay = number(value) }
-    else => fail Problem.unknown_word
+    "segment" => @segment_size = positive(only(values))
+    "latency" => @latency = positive(only(values))
+    "nagle" => for one in sides { @plan(one).nagle = is_on(only(values)) }
+    "ack-delay" => for one in sides { @plan(one).ack_delay = number(only(values)) }
+    else => fail if side is none { Problem.unknown_start } else { Problem.unknown_word }
   }
 
   if @client.steps.size + @server.steps.size > 0 { fail Problem.late_setting }
+}
+
+fn only(values: [Str]) -> Str {
+  [value] = values else fail Problem.not_one_value
+  value
 }
 
 fn number(word: Str) -> NonNegative {
