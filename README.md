@@ -85,9 +85,9 @@ Of the run:
   aren't acknowledged.
 
 Of the stalls:
-- In every millisecond of a stall, one end holds bytes that it may not send, the other holds an
-  acknowledgment whose delay hasn't run out, and neither sends anything. No such millisecond is
-  missed.
+- In every millisecond of a stall, one end holds bytes that it may not send, all that it did send
+  has arrived, the other holds an acknowledgment whose delay hasn't run out, and neither sends
+  anything. No such millisecond is missed.
 - Stalls never overlap, and add up to no more than the length of the run.
 - Every stall has a cause, and never blames a socket that has `nagle off`. A sender that's stuck at
   any time during the stall has exactly one.
