@@ -3,14 +3,20 @@
 ## Open questions about the spec
 - **What does a held tail wait for?** SPEC.md says "until its last segment is acknowledged", so a
   short segment waits for all earlier data, as in RFC 896. Linux waits only for earlier *short*
-  segments, so there the tail of one large write wouldn't stall as it does here.
+  segments, so there the tail of one large write wouldn't stall as it does here. A Linux user
+  could be sent after a pause that they don't have, such as the one in examples/large-reply.txt.
 - **How much is "more data"?** Taken to be a second segment of any size. Some stacks count only
-  full segments.
+  full segments. Writes of 100 B and then 1500 B would stall there, and get "No stalls" here.
 - **What if both directions are stuck at once?** Stalls may not overlap, so that's one stall with
-  two causes.
+  two causes. Both are named from its first row, even if one of those writes is made much later. The
+  alternative is to give each cause its own start.
 - **What if an end sends some other acknowledgment while a tail is stuck?** It was allowed to send
   in that millisecond, so the millisecond isn't stalled. The stall then starts one later, or is
-  reported as two.
+  split. With `latency 50` and a peer that streams small writes, one pause of 200 ms can be listed
+  as 25 stalls that total 176 ms. Joining them would count milliseconds in which an end did send.
+- **What is the run's length?** It lasts until the last acknowledgment arrives, which may be well
+  after both sides finish. So examples/header-then-body.txt is 46.9% stalled, though the stall is
+  200 of the 220 ms that its client waits. The alternative is to stop at the last step or delivery.
 
 ## Rules that must always hold
 1. Every byte that either side writes is delivered exactly once and in order.
@@ -29,11 +35,13 @@
   carries the acknowledgment.
 - The socket sends after each write, so two writes in one millisecond aren't joined unless they're
   held.
-- A run lasts until the last acknowledgment arrives, which may be well after both sides finish. Its
-  length counts its rows, including the one for 0 ms, so a script with no steps lasts 1 ms.
+- A run's length counts its rows, including the one for 0 ms, so a script with no steps lasts 1 ms.
 - A line ends with LF or CR LF. Any other line break inside it, such as a lone CR, is a mistake even
   in a comment, since what follows it would look like a step.
-- If a setting is given twice, the later line wins.
+- If a setting is given twice, the later line wins. So `nagle on` undoes an earlier
+  `client nagle off`.
+- If both sides wait for bytes that never come, the error names the client's read, and the summary
+  has both.
 - A cause names the write with the first held byte. The summary's `held` is the amount at the
   stall's end, and includes later writes that queued behind it. A write that's shorter than a
   segment is "a small write" even if part of it has gone, so only a larger one has a "tail".
