@@ -1,22 +1,8 @@
 # Notes
 
 ## Open questions about the spec
-- **What does a held tail wait for?** SPEC.md says "until its last segment is acknowledged", so a
-  short segment waits for all earlier data, as in RFC 896. Linux waits only for earlier *short*
-  segments, so there the tail of one large write wouldn't stall as it does here. A Linux user
-  could be sent after a pause that they don't have, such as the one in examples/large-reply.txt.
-- **How much is "more data"?** Taken to be a second segment of any size. Some stacks count only
-  full segments. Writes of 100 B and then 1500 B would stall there, and get "No stalls" here.
-- **What if both directions are stuck at once?** Stalls may not overlap, so that's one stall with
-  two causes. Both are named from its first row, even if one of those writes is made much later. The
-  alternative is to give each cause its own start.
-- **What if an end sends some other acknowledgment while a tail is stuck?** It was allowed to send
-  in that millisecond, so the millisecond isn't stalled. The stall then starts one later, or is
-  split. With `latency 50` and a peer that streams small writes, one pause of 200 ms can be listed
-  as 25 stalls that total 176 ms. Joining them would count milliseconds in which an end did send.
-- **What is the run's length?** It lasts until the last acknowledgment arrives, which may be well
-  after both sides finish. So examples/header-then-body.txt is 46.9% stalled, though the stall is
-  200 of the 220 ms that its client waits. The alternative is to stop at the last step or delivery.
+- **Should `--fix none` be accepted?** The best may be `none`, but that isn't one of the six fixes,
+  so it's refused as unknown. A shell script that passes the best on to `--fix` has to test for it.
 
 ## Rules that must always hold
 1. Every byte that either side writes is delivered exactly once and in order.
@@ -28,8 +14,22 @@
    in flight.
 5. Stalls never overlap, and add up to no more than the length of the run.
 6. The timeline has one row for each millisecond, and marks just the rows that are in a stall.
+7. Running what `--compare` names as best shows no stall, and no smaller set of the listed fixes
+   does that.
+8. Each row of the comparison has the figures of the timeline that its fixes give.
+9. A fix never changes how many bytes a side writes between its reads and waits, and rules 1 to 6
+   hold for a fixed run.
 
 ## Other rules
+- A held tail waits until all earlier data is acknowledged, as in RFC 896, and not just earlier
+  short segments.
+- A second segment of any size draws an acknowledgment.
+- If both directions are stuck at once, that's one stall with two causes. Both are named from its
+  first row, even if one of those writes is made much later.
+- A millisecond in which an end sends any acknowledgment isn't stalled, even if a tail stays stuck.
+  The stall then starts one later, or is split.
+- A run lasts until its last acknowledgment arrives, which may be well after both sides finish. The
+  summary's percentage is of that length.
 - Within a millisecond, an end takes what has arrived, sends what that releases, takes its steps,
   and only then looks at its acknowledgment timer. So even with `ack-delay 0`, an immediate reply
   carries the acknowledgment.
@@ -45,5 +45,12 @@
 - A cause names the write with the first held byte. The summary's `held` is the amount at the
   stall's end, and includes later writes that queued behind it. A write that's shorter than a
   segment is "a small write" even if part of it has gone, so only a larger one has a "tail".
-- A number, a side's total bytes and the run's length each have to fit in 63 bits, or the program
-  exits with 2. There's no other limit.
+- A number, a side's total bytes, the run's length, a joined write and a comparison's count of
+  segments each have to fit in 63 bits, or the program exits with 2. There's no other limit.
+- `--compare` tries the script as written first, so a read that never ends is reported before any
+  fix is tried. It tries pairs only if every row so far has a stall, and then tries them all. A run
+  or a figure that's too large exits with 2 even if its pair wouldn't have been shown.
+- Even `wait 0` ends a run of writes that `join` would join. The other side's lines don't.
+- If `--fix` is given twice, both lists count. If `--side` is, the later one wins.
+- A table whose reader has gone away can't be written, so that exits with 3. A timeline's exits
+  with 141.
