@@ -66,6 +66,12 @@ A millisecond is stalled if a sender holds bytes, the receiver has its last segm
 acknowledgment, and neither end sends anything. The time that the segment and the acknowledgment
 spend on the wire isn't counted.
 
+A real stack may differ in two ways:
+- Linux may not hold the tail of one large write, since it waits only for earlier *short* segments.
+  So a stall like the one in examples/large-reply.txt may not happen there.
+- Some stacks count only full segments toward an acknowledgment. Writes of 100 B and then 1500 B
+  would stall there, and get "No stalls" here.
+
 ## What's proved
 The proofs start from the settings and steps that were read from the script, and stop at the
 recorded run, its stalls, and which rows are drawn and marked. They hold whenever the simulation
