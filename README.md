@@ -56,6 +56,20 @@ doesn't matter how the two sides' lines are mixed. `#` starts a comment. SIDE is
 | `SIDE read BYTES` | Block until that many more bytes have arrived | |
 | `SIDE wait MS` | Leave a gap before the next step | |
 
+## Fixes
+`--fix LIST` runs the script as if you had edited it. LIST has commas between its fixes, in any
+order, and a repeat or a fix that changes nothing is harmless. Line numbers are still your script's.
+
+    tmp/main --fix client-join,server-nodelay examples/header-then-body.txt
+
+| Fixes | What each does to its side |
+|-|-|
+| `client-join`, `server-join` | Turns each run of writes, with no read or wait of its own between them, into one write on the first one's line |
+| `client-nodelay`, `server-nodelay` | `nagle off`, whatever the script says |
+| `client-quickack`, `server-quickack` | `ack-delay 0`, whatever the script says |
+
+An unknown or empty name exits with 2, and so does a joined write that doesn't fit in 63 bits.
+
 ## What's simulated
 A full segment is sent at once. With `nagle on`, a short one waits until all earlier data is
 acknowledged. A receiver acknowledges every second segment, whenever it sends data of its own, and

@@ -1,4 +1,4 @@
-// stalls SCRIPT
+// stalls [--fix LIST] SCRIPT
 //
 // Reads a script of what each side of a connection sends, simulates it, and pages a timeline with
 // the stalls marked.
@@ -9,14 +9,35 @@ import script
 import simulator
 import system
 import timeline
+import script/fix { Fix }
 import ./pager
 
 // Finds where held-back writes and delayed acknowledgments wait for each other.
 data Options {
   script: cli.FileOrDash,  // what each side sends, or - for standard input
+  // run with fixes, which have commas between them: client-join, server-join,
+  // client-nodelay, server-nodelay, client-quickack, server-quickack
+  fix_lists: List<Text>,
 }
 
-Options is cli.Cli { script as "SCRIPT" }
+Options is cli.Cli { script as "SCRIPT", fix_lists as "--fix LIST" }
+
+data BadOption { message: Text }
+
+fn Options.fixes(self) -> List<Fix> fails BadOption {
+  @fix_lists.flat_map(list => list.split(',').map(fix_named))
+}
+
+fn fix_named(name: Str) -> Fix fails BadOption {
+  if name.is_empty() {
+    fail BadOption { message: "--fix has an empty name in its list" }
+  }
+
+  Fix.all.first_where(one => one.label == name) else {
+    known = Fix.all.map(one => one.label).join(", ")
+    fail BadOption { message: "unknown fix \"{name}\": expected one of {known}" }
+  }
+}
 
 // Prints the message on standard error, with any control characters escaped, and returns the code.
 fn report_error(exit_code: u8, message: Str) -> u8 {
@@ -25,6 +46,7 @@ fn report_error(exit_code: u8, message: Str) -> u8 {
 
 fn main() -> u8 {
   options = cli.read<Options>("stalls") catch e { return cli.report(e) }
+  fixes = options.fixes() catch e { return report_error(2, e.message) }
   source = io.reader_or_stdin(options.script.path()).read_all() catch e {
     return report_error(2, "{e}")
   }
@@ -33,7 +55,11 @@ fn main() -> u8 {
     return report_error(2, "line {e.line}: {e.problem.message}")
   }
 
-  run = simulator.run(parsed) catch _ {
+  fixed = fix.apply(parsed, fixes) catch e {
+    return report_error(2, "line {e.line}: the joined write doesn't fit in 63 bits")
+  }
+
+  run = simulator.run(fixed) catch _ {
     return report_error(2, "the run's bytes or milliseconds don't fit in 63 bits")
   }
 

@@ -1,6 +1,6 @@
 // These tests run the real main on a simulated machine.
 import server/scenarios { CommandResult, run_command, start_command }
-import ./model { Scenario }
+import ./model { Host, Scenario }
 import ./model_output
 
 // Runs a test's commands on a machine whose file "script" has this text.
@@ -65,19 +65,37 @@ test "a script that can't finish gets its timeline, and exits with 1" with scena
   })
 }
 
-test "the command ends as the model does" (scenario: Scenario) with scenarios {
-  history = scenario.play()
+// What the command prints on standard error after this history.
+fn expected_error(scenario: Scenario, history: [[Host; 2]]) -> Text {
   errors = [0, 1].filter_map(index => {
     (line, _) = try model_output.unmet_read(scenario, history[history.size - 1], index)
     "stalls: line {line}: the {model.names[index]} waits for bytes that are never written\n"
   })
 
+  errors.first() else ""
+}
+
+fn expect_models_ending(scenario: Scenario, fixes: [Text]) {
+  history = scenario.play(fixes)
+  error = expected_error(scenario, history)
   with_script(scenario.script_text(), () => {
-    result = run_command("script")
+    result = run_command(if fixes.is_empty() { "script" } else { "--fix {fixes.join(",")} script" })
     expect result.stdout.contains(model_output.rows(history).join("\n"))
-    expect result.exit_code == if errors.is_empty() { 0 } else { 1 }
-    expect result.stderr == (errors.first() else "")
+    expect result.stdout.words()
+      .list()
+      .join(" ")
+      .contains(model_output.summary(scenario, history).join(" "))
+    expect result.exit_code == if error.is_empty() { 0 } else { 1 }
+    expect result.stderr == error
   })
+}
+
+test "the command ends as the model does" (scenario: Scenario) with scenarios {
+  expect_models_ending(scenario, [])
+}
+
+test "a fixed run is as in the model" (scenario: Scenario, is_chosen: [Bool; 6]) with scenarios {
+  expect_models_ending(scenario, model.chosen_fixes(is_chosen).reversed())
 }
 
 test "a reader that goes away ends the tool with 141" with scenarios {
@@ -85,5 +103,82 @@ test "a reader that goes away ends the tool with 141" with scenarios {
     process = start_command("script")
     process.close_output()
     expect process.wait_for_exit(1m) == 141
+  })
+}
+
+test "fixes give the edited script's timeline, with the user's line numbers" with scenarios {
+  text = """
+    # both ends write in pieces
+    ack-delay 4
+    client write 10
+    server read 35
+    client write 20
+    client wait 1
+    client write 5
+    server write 7
+    server write 8
+    client read 15
+    """
+  stdout = """
+    A row shows what each end holds, and what's on the wire, after one millisecond.
+    => is data, and -> is an acknowledgment (ack). Search for STALL to find stalls.
+
+    ms  client |wire | server  what happens
+     0         |   =>|         client writes 30 B (line 3), sends 30 B
+     1     5 B |     | ack     # STALL 1, 4 ms: client holds a small write (line 7); client writes 5 B (line 7); server gets 30 B
+     2     5 B |     | ack     # stall 1, 2 of 4 ms
+     3     5 B |     | ack     # stall 1, 3 of 4 ms
+     4     5 B |     | ack     # stall 1, 4 of 4 ms
+     5     5 B |<-   |         server acks (timer)
+     6         |   =>|         client gets ack, sends 5 B
+     7         |<=   |         server gets 5 B, reads 35 B (line 4), writes 7 B (line 8), sends 7 B, acks (with the data), writes 8 B (line 9), sends 8 B
+     8         |   ->|         client gets ack, gets 7 B, gets 8 B, acks (2nd segment), reads 15 B (line 10)
+     9         |     |         server gets ack
+
+    SUMMARY
+    The client wrote 35 B (35 B delivered), and finished at 8 ms.
+    The server wrote 15 B (15 B delivered), and finished at 7 ms.
+    1 stall took 4 ms of the run's 10 ms (40.0%).
+
+    stall  from ms  length  held  cause
+        1        1    4 ms   5 B  client holds a small write (line 7)
+
+    A small write is held until the data before it is acknowledged. Send each
+    message in one write, or turn nagle off for the sender (TCP_NODELAY).
+
+    """
+  options = each(
+    "--fix server-nodelay,client-join",
+    "--fix client-join,server-nodelay,client-join",
+    "--fix client-join --fix server-nodelay",
+  )
+  with_script(text, () => {
+    expect run_command("{options} script") == CommandResult { exit_code: 0, stdout }
+  })
+}
+
+test "a mistake in the options exits with 2, and prints only an error" with scenarios {
+  known =
+    "client-join, server-join, client-nodelay, server-nodelay, client-quickack, server-quickack"
+  (options, message) = each(
+    ("--fix client-join,client-cork", "unknown fix \"client-cork\": expected one of {known}"),
+    ("--fix client_join", "unknown fix \"client_join\": expected one of {known}"),
+    ("--fix none", "unknown fix \"none\": expected one of {known}"),
+    ("--fix=", "--fix has an empty name in its list"),
+    ("--fix client-join,", "--fix has an empty name in its list"),
+    ("--fix client-join,,server-join", "--fix has an empty name in its list"),
+  )
+  with_script("client write 1", () => {
+    expect run_command("{options} script")
+      == CommandResult { exit_code: 2, stderr: "stalls: {message}\n" }
+  })
+}
+
+test "a joined write that's too large exits with 2, even if it's never reached" with scenarios {
+  with_script("client read 1\nclient write 9223372036854775807\nclient write 1", () => {
+    expect run_command("--fix client-join script") == CommandResult {
+      exit_code: 2,
+      stderr: "stalls: line 2: the joined write doesn't fit in 63 bits\n",
+    }
   })
 }

@@ -12,6 +12,21 @@ pub data Scenario { segment_size: SegmentSize, latency: Latency, parties: [Party
 
 pub const names = ["client", "server"]
 
+pub const fix_names = [
+  "client-join", "server-join", "client-nodelay", "server-nodelay", "client-quickack",
+  "server-quickack",
+]
+
+// The fixes whose positions in `fix_names` are marked.
+pub fn chosen_fixes(is_chosen: [Bool; 6]) -> List<Text> {
+  var fixes = List<Text>()
+  for index, name in fix_names {
+    if is_chosen[index] { fixes.push(name) }
+  }
+
+  fixes
+}
+
 pub fn Scenario.script_text(self) -> Text {
   var settings = "segment {@segment_size}\nlatency {@latency}\n", steps = ""
   for index, party in @parties {
@@ -40,6 +55,7 @@ pub data Packet { arrives: Int, payload: List<Int>, ack: Int, written: Int }
 
 pub data Host {
   first_line: Int,
+  joins: Bool,  // whether it takes a run of writes as one
   steps_done: Int = 0,
   last_step_at: Int = 0,
   wakes: Int? = none,
@@ -115,7 +131,13 @@ fn Host.tick(edit self, edit peer: Host, scenario: Scenario, party: Party, now: 
   while party.steps.get(@steps_done) is some(step) {
     line = @first_line + @steps_done
     match step {
-      :write(bytes) => {
+      :write(first_bytes) => {
+        var bytes: Int = first_bytes
+        while @joins and party.steps.get(@steps_done + 1) is some(:write(more)) {
+          bytes += more
+          @steps_done += 1
+        }
+
         @events.push("writes {bytes} B (line {line})")
         for number in @written..@written + bytes { @buffer.push(number) }
         @line_of_byte.grow_by(bytes, line)
@@ -146,13 +168,20 @@ fn Host.tick(edit self, edit peer: Host, scenario: Scenario, party: Party, now: 
 }
 
 // Returns the client and the server as they are at the end of each millisecond.
-pub fn Scenario.play(self) -> List<[Host; 2]> {
-  var client = Host { first_line: @first_line(0) }, server = Host { first_line: @first_line(1) }
+pub fn Scenario.play(self, fixes: [Text] = []) -> List<[Host; 2]> {
+  var parties = copy @parties
+  for index, name in names {
+    if fixes.has("{name}-nodelay") { parties[index].nagle = false }
+    if fixes.has("{name}-quickack") { parties[index].ack_delay = 0 }
+  }
+
+  var client = Host { first_line: @first_line(0), joins: fixes.has("client-join") }
+  var server = Host { first_line: @first_line(1), joins: fixes.has("server-join") }
   var history = List<[Host; 2]>()
   loop {
     // The program lets the client go first, so this also shows that the order doesn't matter.
-    server.tick(edit client, self, @parties[1], history.size)
-    client.tick(edit server, self, @parties[0], history.size)
+    server.tick(edit client, self, parties[1], history.size)
+    client.tick(edit server, self, parties[0], history.size)
     history.push([client, server])
     if [client, server].all(
       host => host.wire.is_empty() and host.wakes is none and host.ack_due is none
