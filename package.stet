@@ -11,3 +11,4 @@ folder src/script restricted
 folder src/simulator restricted
 folder src/detector restricted
 folder src/timeline restricted
+folder src/comparison restricted

@@ -3,7 +3,10 @@ import detector { find_stalls }
 import script { Side, parse }
 import simulator { Activity }
 import timeline
+import comparison/trial { Figures }
+import script/fix { Fix }
 import ./model { Host, Scenario }
+import ./model_comparison
 import ./model_output
 
 fn segments_sent(activity: Activity) -> List<Int> {
@@ -151,4 +154,12 @@ test "no stall outlasts the acknowledgment delay that it waits on" (scenario: Sc
   for stall in find_stalls(simulator.run(script)) {
     expect stall.causes.any(cause => stall.length() <= script.plan(cause.sender.peer()).ack_delay)
   }
+}
+
+test "a trial has the model's figures" (generated: Scenario, is_chosen: [Bool; 6]) {
+  scenario = model_comparison.finishing(generated)
+  row = model_comparison.row(scenario, model.chosen_fixes(is_chosen))
+  fixes = Fix.all.filter(fix => row.fixes.has(fix.label))
+  expect trial.try_fixes(parse(scenario.script_text()), fixes).figures
+    == Figures { stalls: row.stalls, stalled: row.stalled, done: row.done, segments: row.segments }
 }

@@ -68,10 +68,8 @@ fn main() -> u8 {
     return report_error(3, "couldn't show the timeline: {e}")
   }
 
-  for side in script.Side.all {
-    if run.account(side).outcome is :still_reading(line, _) {
-      return report_error(1, "line {line}: the {side} waits for bytes that are never written")
-    }
+  _ = run.finished_at() catch e {
+    return report_error(1, "line {e.line}: the {e.side} waits for bytes that are never written")
   }
 
   0

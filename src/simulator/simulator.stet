@@ -139,6 +139,21 @@ pub fn Run.last_frame(self) -> read Frame { @frames[@frames.size - 1] }
 // In milliseconds.
 pub fn Run.length(self) -> NonNegative { @last_frame().end }
 
+// The side is left waiting at the read on that line.
+pub data EndlessRead { side: Side, line: Int }
+
+// When the later side took its last step. If neither ever does, the failure names the client.
+pub fn Run.finished_at(self) -> NonNegative fails EndlessRead {
+  max(@side_finished_at(:client), @side_finished_at(:server))
+}
+
+fn Run.side_finished_at(self, side: Side) -> NonNegative fails EndlessRead {
+  match @account(side).outcome {
+    :finished(at) => at
+    :still_reading(line, _) => fail EndlessRead { side, line }
+  }
+}
+
 fn rules_for(script: Script, sender: Side) -> Rules {
   Rules {
     segment_size: script.segment_size,
