@@ -1,12 +1,13 @@
 // These tests give the same generated script to the program's layers and to the plain model.
+import comparison
 import detector { find_stalls }
 import script { Side, parse }
 import simulator { Activity }
 import timeline
-import comparison/trial { Figures }
+import comparison/trial { Figures, Trial }
 import script/fix { Fix }
 import ./model { Host, Scenario }
-import ./model_comparison
+import ./model_comparison { Row }
 import ./model_output
 
 fn segments_sent(activity: Activity) -> List<Int> {
@@ -156,10 +157,20 @@ test "no stall outlasts the acknowledgment delay that it waits on" (scenario: Sc
   }
 }
 
+fn as_row(tried: Trial) -> Row {
+  Figures { stalls, stalled, done, segments } = tried.figures
+  Row { fixes: tried.fixes.map(fix => "{fix.label}"), stalls, stalled, done, segments }
+}
+
 test "a trial has the model's figures" (generated: Scenario, is_chosen: [Bool; 6]) {
   scenario = model_comparison.finishing(generated)
   row = model_comparison.row(scenario, model.chosen_fixes(is_chosen))
   fixes = Fix.all.filter(fix => row.fixes.has(fix.label))
-  expect trial.try_fixes(parse(scenario.script_text()), fixes).figures
-    == Figures { stalls: row.stalls, stalled: row.stalled, done: row.done, segments: row.segments }
+  expect as_row(trial.try_fixes(parse(scenario.script_text()), fixes)) == row
+}
+
+test "a comparison has the model's rows and best" (generated: Scenario) {
+  scenario = model_comparison.finishing(generated)
+  found = comparison.compare(parse(scenario.script_text()))
+  expect (found.rows.map(as_row), as_row(found.best)) == model_comparison.compare(scenario)
 }

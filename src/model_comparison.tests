@@ -1,6 +1,6 @@
 // What a comparison of the fixes should show, worked out from the plain model's histories. Like
 // the model, it shares no code with the program.
-import ./model { Scenario, Step, is_stalled }
+import ./model { Scenario, fix_names, is_stalled, names }
 
 // Shortens or drops reads until every one of them ends, since few generated scripts finish.
 pub fn finishing(take scenario: Scenario) -> Scenario {
@@ -43,4 +43,44 @@ pub fn row(scenario: Scenario, fixes: [Text]) -> Row {
   }
 
   found
+}
+
+fn is_listed(scenario: Scenario, fix: Str) -> Bool {
+  index = if fix.starts_with("client") { 0 } else { 1 }
+  party = scenario.parties[index]
+  kinds = party.steps.map(step => if step is :write(_) { "w" } else { "." }).join("")
+  (fix == "{names[index]}-join" and kinds.contains("ww"))
+    or (fix == "{names[index]}-nodelay" and party.nagle)
+    or (fix == "{names[index]}-quickack" and party.ack_delay != 0)
+}
+
+// All the sets of that size, ordered by their first fix, then by their second, and so on.
+fn sets_of(fixes: [Text], size: Int) -> List<List<Text>> {
+  if size == 0 { return [[]] }
+  var sets = List<List<Text>>()
+  for index, first in fixes {
+    for rest in sets_of(fixes[index + 1..], size - 1) { sets.push([first] + rest) }
+  }
+
+  sets
+}
+
+// Unlike the program, this doesn't assume that two fixes are enough.
+fn best_row(scenario: Scenario, listed: [Text]) -> Row {
+  for size in 0..=listed.size {
+    rows = sets_of(listed, size).map(set => row(scenario, set))
+    in_order = rows.sorted_by(one => one.segments).sorted_by(one => one.done)
+    if in_order.first_where(one => one.stalled == 0) is some(best) { return best }
+  }
+
+  panic("no set of fixes ends the model's stalls")
+}
+
+// Returns the rows of the table, and the best.
+pub fn compare(scenario: Scenario) -> (List<Row>, Row) {
+  listed: List<Text> = fix_names.filter(fix => is_listed(scenario, fix)).map(fix => "{fix}")
+  var rows = (sets_of(listed, 0) + sets_of(listed, 1)).map(set => row(scenario, set))
+  best = best_row(scenario, listed)
+  if best.fixes.size > 1 { rows.push(best) }
+  (rows, best)
 }

@@ -30,6 +30,21 @@ pub fn apply(take script: Script, fixes: [Fix]) -> Script fails JoinTooLarge {
   script
 }
 
+pub fn Fix.changes(self, script: Script) -> Bool {
+  plan = script.plan(@side)
+  match @remedy {
+    :join => has_adjacent_writes(plan.steps)
+    :nodelay => plan.nagle
+    :quickack => plan.ack_delay > 0
+  }
+}
+
+fn has_adjacent_writes(steps: [Step]) -> Bool {
+  any at in 1..steps.size {
+    steps[at - 1].action is :write(_) and steps[at].action is :write(_)
+  }
+}
+
 fn asks_for(fixes: [Fix], side: Side, remedy: Remedy) -> Bool {
   fixes.any(fix => fix.side == side and fix.remedy == remedy)
 }
