@@ -70,6 +70,36 @@ order, and a repeat or a fix that changes nothing is harmless. Line numbers are 
 
 An unknown or empty name exits with 2, and so does a joined write that doesn't fit in 63 bits.
 
+## Comparing the fixes
+`--compare` tries the fixes for you, and prints a table instead of the timeline, with no pager. For
+examples/header-then-body.txt, that's
+
+    fix              stalls  stalled    done   saves  segments
+    none                  1   200 ms  220 ms    0 ms         3
+    client-join           0     0 ms   10 ms  210 ms         2
+    client-nodelay        0     0 ms   10 ms  210 ms         3
+    server-nodelay        1   200 ms  220 ms    0 ms         3
+    client-quickack       1   200 ms  220 ms    0 ms         3
+    server-quickack       0     0 ms   20 ms  200 ms         3
+
+    Best: client-join
+
+`none` is the script as written. Each fix follows alone, unless it changes nothing in the script.
+
+| Column | Meaning |
+|-|-|
+| `stalls`, `stalled` | How many stalls the run has, and their total length |
+| `done` | The last millisecond in which a side finishes or data arrives. Acknowledgments don't count |
+| `saves` | How much earlier that is than in `none`. It's 0 if the stall delayed nobody, and may be negative |
+| `segments` | How many segments with data the two sides send |
+
+The best is the smallest set of the listed fixes that leaves no stall, so it's `none` if there was no
+stall. Ties go to the earliest `done`, then the fewest segments, then the order of the rows. If it
+takes two fixes, the pair gets a last row, named as `--fix` takes it.
+
+If a `read` never ends, there's no table, and the exit code is 1. It's 2 if `--fix` is given too, or
+if a run that's tried or a figure doesn't fit in 63 bits, and 3 if the table can't be written.
+
 ## What's simulated
 A full segment is sent at once. With `nagle on`, a short one waits until all earlier data is
 acknowledged. A receiver acknowledges every second segment, whenever it sends data of its own, and

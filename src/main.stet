@@ -1,15 +1,19 @@
-// stalls [--fix LIST] SCRIPT
+// stalls [--fix LIST | --compare] SCRIPT
 //
 // Reads a script of what each side of a connection sends, simulates it, and pages a timeline with
-// the stalls marked.
+// the stalls marked, or else prints a table of what each fix would do.
 import cli
+import comparison
 import detector
 import io
-import script
-import simulator
+import script { Script }
+import simulator { EndlessRead }
 import system
 import timeline
-import script/fix { Fix }
+import comparison/report
+import comparison/trial { TooManySegments }
+import script/fix { Fix, JoinTooLarge }
+import simulator/flow { TooLarge }
 import ./pager
 
 // Finds where held-back writes and delayed acknowledgments wait for each other.
@@ -18,7 +22,8 @@ data Options {
   // run with fixes, which have commas between them: client-join, server-join,
   // client-nodelay, server-nodelay, client-quickack, server-quickack
   fix_lists: List<Text>,
-}
+  compare: Bool,  // instead of the timeline, print what each fix does, and name the best
+} where not compare or fix_lists.is_empty(), "--fix can't be used with --compare"
 
 Options is cli.Cli { script as "SCRIPT", fix_lists as "--fix LIST" }
 
@@ -55,22 +60,33 @@ fn main() -> u8 {
     return report_error(2, "line {e.line}: {e.problem.message}")
   }
 
-  fixed = fix.apply(parsed, fixes) catch e {
-    return report_error(2, "line {e.line}: the joined write doesn't fit in 63 bits")
+  (if options.compare { print_comparison(parsed) } else { show_timeline(parsed, fixes) }) catch e {
+    match e {
+      EndlessRead(read) =>
+        report_error(1, "line {read.line}: the {read.side} waits for bytes that are never written")
+      JoinTooLarge(join) =>
+        report_error(2, "line {join.line}: the joined write doesn't fit in 63 bits")
+      TooLarge(_) => report_error(2, "the run's bytes or milliseconds don't fit in 63 bits")
+      TooManySegments(_) => report_error(2, "the run's count of segments doesn't fit in 63 bits")
+    }
   }
+}
 
-  run = simulator.run(fixed) catch _ {
-    return report_error(2, "the run's bytes or milliseconds don't fit in 63 bits")
-  }
-
+// Returns the exit code. A run with a read that never ends is shown before it fails.
+fn show_timeline(take parsed: Script, fixes: [Fix]) -> u8 {
+  run = simulator.run(fix.apply(parsed, fixes))
   stalls = detector.find_stalls(run)
   pager.show(add_line => timeline.draw(run, stalls, add_line)) catch e {
     return report_error(3, "couldn't show the timeline: {e}")
   }
 
-  _ = run.finished_at() catch e {
-    return report_error(1, "line {e.line}: the {e.side} waits for bytes that are never written")
-  }
+  _ = run.finished_at()
+  0
+}
 
+// Returns the exit code.
+fn print_comparison(parsed: Script) -> u8 {
+  text = report.text(comparison.compare(parsed))
+  io.write_stdout(text) catch e { return report_error(3, "couldn't write the table: {e}") }
   0
 }

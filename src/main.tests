@@ -1,6 +1,7 @@
 // These tests run the real main on a simulated machine.
 import server/scenarios { CommandResult, run_command, start_command }
 import ./model { Host, Scenario }
+import ./model_comparison
 import ./model_output
 
 // Runs a test's commands on a machine whose file "script" has this text.
@@ -180,5 +181,154 @@ test "a joined write that's too large exits with 2, even if it's never reached" 
       exit_code: 2,
       stderr: "stalls: line 2: the joined write doesn't fit in 63 bits\n",
     }
+  })
+}
+
+test "--fix with --compare exits with 2" with scenarios {
+  with_script("client write 1", () => {
+    result = run_command("--compare --fix client-join script")
+    expect result.exit_code == 2 and result.stdout == ""
+    expect result.stderr.contains("--fix can't be used with --compare")
+  })
+}
+
+const header_then_body = """
+  latency 5
+  client write 100
+  client write 50
+  server read 150
+  server write 400
+  client read 400
+  """
+
+const stalls_both_ways = """
+  latency 5
+  client write 100
+  client write 50
+  server read 150
+  server write 4400
+  client read 4400
+  """
+
+fn expect_output(options: Str, text: Str, stdout: Str) {
+  with_script(text, () => {
+    expect run_command("{options} script") == CommandResult { exit_code: 0, stdout }
+  })
+}
+
+test "a comparison lists each fix that changes the script, and names the best" with scenarios {
+  stdout = """
+    fix              stalls  stalled    done   saves  segments
+    none                  1   200 ms  220 ms    0 ms         3
+    client-join           0     0 ms   10 ms  210 ms         2
+    client-nodelay        0     0 ms   10 ms  210 ms         3
+    server-nodelay        1   200 ms  220 ms    0 ms         3
+    client-quickack       1   200 ms  220 ms    0 ms         3
+    server-quickack       0     0 ms   20 ms  200 ms         3
+
+    Best: client-join
+
+    """
+  expect_output("--compare", header_then_body, stdout)
+}
+
+test "a pair that's best gets a last row" with scenarios {
+  stdout = """
+    fix                         stalls  stalled    done   saves  segments
+    none                             2   399 ms  430 ms    0 ms         6
+    client-join                      1   199 ms  220 ms  210 ms         5
+    client-nodelay                   1   199 ms  220 ms  210 ms         6
+    server-nodelay                   1   200 ms  220 ms  210 ms         6
+    client-quickack                  1   200 ms  230 ms  200 ms         6
+    server-quickack                  1   199 ms  230 ms  200 ms         6
+    client-join,server-nodelay       0     0 ms   10 ms  420 ms         5
+
+    Best: client-join,server-nodelay
+
+    """
+  expect_output("--compare", stalls_both_ways, stdout)
+}
+
+test "a stall may cost nothing, and a long wait doesn't slow a comparison" with scenarios {
+  text = "client write 10\nclient write 10\nserver wait 1000000000000\nserver read 20\n"
+  stdout = """
+    fix              stalls  stalled              done  saves  segments
+    none                  1   200 ms  1000000000000 ms   0 ms         2
+    client-join           0     0 ms  1000000000000 ms   0 ms         1
+    client-nodelay        0     0 ms  1000000000000 ms   0 ms         2
+    server-nodelay        1   200 ms  1000000000000 ms   0 ms         2
+    client-quickack       1   200 ms  1000000000000 ms   0 ms         2
+    server-quickack       0     0 ms  1000000000000 ms   0 ms         2
+
+    Best: client-join
+
+    """
+  expect_output("--compare", text, stdout)
+}
+
+test "a fix may make things worse" with scenarios {
+  text = "server nagle off\nclient ack-delay 0\nclient write 100\nclient write 1460\n"
+  stdout = """
+    fix              stalls  stalled    done    saves  segments
+    none                  0     0 ms    1 ms     0 ms         2
+    client-join           1   200 ms  203 ms  -202 ms         2
+    client-nodelay        0     0 ms    1 ms     0 ms         2
+    server-quickack       0     0 ms    1 ms     0 ms         2
+
+    Best: none
+
+    """
+  expect_output("--compare", text, stdout)
+}
+
+test "a comparison that can't be made prints only an error" with scenarios {
+  most = Int.max_value()
+  (text, exit_code, message) = each(
+    (
+      "client write 10\nclient write 10\nserver read 21",
+      u8(1),
+      "line 3: the server waits for bytes that are never written",
+    ),
+    (
+      "client read 1\nclient write {most}\nclient write 1",
+      u8(1),
+      "line 1: the client waits for bytes that are never written",
+    ),
+    (
+      "client write {most}\nclient write 1",
+      u8(2),
+      "the run's bytes or milliseconds don't fit in 63 bits",
+    ),
+    (
+      "segment 1\nclient write {most}\nserver write 1",
+      u8(2),
+      "the run's count of segments doesn't fit in 63 bits",
+    ),
+  )
+  with_script(text, () => {
+    expect run_command("--compare script")
+      == CommandResult { exit_code, stderr: "stalls: {message}\n" }
+  })
+}
+
+test "a comparison is printed as in the model" (generated: Scenario) with scenarios {
+  scenario = model_comparison.finishing(generated)
+  expect_output("--compare", scenario.script_text(), model_comparison.text(scenario))
+}
+
+test "a comparison ends as the timeline does" (scenario: Scenario) with scenarios {
+  error = expected_error(scenario, scenario.play())
+  with_script(scenario.script_text(), () => {
+    result = run_command("--compare script")
+    expect result.exit_code == if error.is_empty() { 0 } else { 1 }
+    expect result.stderr == error and result.stdout.is_empty() != error.is_empty()
+  })
+}
+
+test "a table that can't be written exits with 3" with scenarios {
+  with_script("client write 1", () => {
+    process = start_command("--compare script")
+    process.close_output()
+    expect process.wait_for_exit(1m) == 3
   })
 }

@@ -84,3 +84,35 @@ pub fn compare(scenario: Scenario) -> (List<Row>, Row) {
   if best.fixes.size > 1 { rows.push(best) }
   (rows, best)
 }
+
+fn Row.name(self) -> Text {
+  if @fixes.size == 0 { "none" } else { @fixes.join(",") }
+}
+
+pub fn text(scenario: Scenario) -> Text {
+  (rows, best) = compare(scenario)
+  var cells: List<[Text; 6]> = [["fix", "stalls", "stalled", "done", "saves", "segments"]]
+  for one in rows {
+    saves = row(scenario, []).done - one.done
+    cells.push([
+      one.name(),
+      "{one.stalls}",
+      "{one.stalled} ms",
+      "{one.done} ms",
+      "{saves} ms",
+      "{one.segments}",
+    ])
+  }
+
+  var output = ""
+  for line in cells {
+    for column, cell in line {
+      width = cells.map(other => other[column].size).max() else 0
+      output.add(if column == 0 { cell.pad_end(width) } else { cell.pad_start(2 + width) })
+    }
+
+    output.add("\n")
+  }
+
+  "{output}\nBest: {best.name()}\n"
+}

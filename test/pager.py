@@ -7,11 +7,11 @@ import subprocess
 PROGRAM = os.environ["PROGRAM"]
 
 
-def run_on_terminal(script, pager):
+def run_on_terminal(script, pager, options=()):
     controller, terminal = pty.openpty()
     try:
         return subprocess.run(
-            [PROGRAM, "-"],
+            [PROGRAM, *options, "-"],
             input=script,
             stdout=terminal,
             stderr=subprocess.PIPE,
@@ -44,3 +44,8 @@ assert contents("start").count(b"\n") == 100
 result = run_on_terminal(script, "cat > /dev/null; exit 7")
 assert result.returncode == 3, result
 assert result.stderr.startswith(b"stalls: couldn't show the timeline: "), result
+
+# A comparison never starts the pager.
+result = run_on_terminal(script, "cat > compared", ["--compare"])
+assert (result.returncode, result.stderr) == (0, b""), result
+assert not os.path.exists("compared")

@@ -26,3 +26,10 @@ expect_text err 'no such file or folder'
 
 expect_exit 0 "$PROGRAM" --help
 expect_text out usage
+expect_text out --compare
+expect_text out server-quickack
+
+if [ -w /dev/full ]; then
+  expect_exit 3 sh -c '"$PROGRAM" --compare script > /dev/full'
+  expect_text err "couldn't write the table"
+fi
