@@ -97,8 +97,12 @@ The best is the smallest set of the listed fixes that leaves no stall, so it's `
 stall. Ties go to the earliest `done`, then the fewest segments, then the order of the rows. If it
 takes two fixes, the pair gets a last row, named as `--fix` takes it.
 
-If a `read` never ends, there's no table, and the exit code is 1. It's 2 if `--fix` is given too, or
-if a run that's tried or a figure doesn't fit in 63 bits, and 3 if the table can't be written.
+If you control only one end, add `--side client` or `--side server`. Then only that side's fixes are
+listed and chosen from, though both sides' stalls still count.
+
+If a `read` never ends, there's no table, and the exit code is 1. It's 3 if the table can't be
+written. It's 2 for an unknown side, `--side` without `--compare`, `--fix` with `--compare`, or a
+tried run or a figure that doesn't fit in 63 bits.
 
 ## What's simulated
 A full segment is sent at once. With `nagle on`, a short one waits until all earlier data is

@@ -171,6 +171,7 @@ test "a trial has the model's figures" (generated: Scenario, is_chosen: [Bool; 6
 
 test "a comparison has the model's rows and best" (generated: Scenario) {
   scenario = model_comparison.finishing(generated)
-  found = comparison.compare(parse(scenario.script_text()))
-  expect (found.rows.map(as_row), as_row(found.best)) == model_comparison.compare(scenario)
+  side = each("", "client", "server")
+  found = comparison.compare(parse(scenario.script_text()), Side.from_name(side))
+  expect (found.rows.map(as_row), as_row(found.best)) == model_comparison.compare(scenario, side)
 }

@@ -1,4 +1,4 @@
-// stalls [--fix LIST | --compare] SCRIPT
+// stalls [--fix LIST | --compare [--side SIDE]] SCRIPT
 //
 // Reads a script of what each side of a connection sends, simulates it, and pages a timeline with
 // the stalls marked, or else prints a table of what each fix would do.
@@ -6,7 +6,7 @@ import cli
 import comparison
 import detector
 import io
-import script { Script }
+import script { Script, Side }
 import simulator { EndlessRead }
 import system
 import timeline
@@ -19,18 +19,31 @@ import ./pager
 // Finds where held-back writes and delayed acknowledgments wait for each other.
 data Options {
   script: cli.FileOrDash,  // what each side sends, or - for standard input
+
   // run with fixes, which have commas between them: client-join, server-join,
   // client-nodelay, server-nodelay, client-quickack, server-quickack
   fix_lists: List<Text>,
-  compare: Bool,  // instead of the timeline, print what each fix does, and name the best
-} where not compare or fix_lists.is_empty(), "--fix can't be used with --compare"
 
-Options is cli.Cli { script as "SCRIPT", fix_lists as "--fix LIST" }
+  compare: Bool,     // instead of the timeline, print what each fix does, and name the best
+  side_name: Text?,  // compare only the fixes of this side, client or server
+}
+  where not compare or fix_lists.is_empty(), "--fix can't be used with --compare",
+    compare or side_name is none, "--side needs --compare"
+
+Options is cli.Cli {
+  script as "SCRIPT", fix_lists as "--fix LIST", side_name as "--side SIDE"
+}
 
 data BadOption { message: Text }
 
 fn Options.fixes(self) -> List<Fix> fails BadOption {
   @fix_lists.flat_map(list => list.split(',').map(fix_named))
+}
+
+fn Options.side(self) -> Side? fails BadOption {
+  name = try @side_name
+  Side.from_name(name)
+    else fail BadOption { message: "unknown side \"{name}\": expected client or server" }
 }
 
 fn fix_named(name: Str) -> Fix fails BadOption {
@@ -51,7 +64,7 @@ fn report_error(exit_code: u8, message: Str) -> u8 {
 
 fn main() -> u8 {
   options = cli.read<Options>("stalls") catch e { return cli.report(e) }
-  fixes = options.fixes() catch e { return report_error(2, e.message) }
+  (fixes, side) = (options.fixes(), options.side()) catch e { return report_error(2, e.message) }
   source = io.reader_or_stdin(options.script.path()).read_all() catch e {
     return report_error(2, "{e}")
   }
@@ -60,7 +73,9 @@ fn main() -> u8 {
     return report_error(2, "line {e.line}: {e.problem.message}")
   }
 
-  (if options.compare { print_comparison(parsed) } else { show_timeline(parsed, fixes) }) catch e {
+  {
+    if options.compare { print_comparison(parsed, side) } else { show_timeline(parsed, fixes) }
+  } catch e {
     match e {
       EndlessRead(read) =>
         report_error(1, "line {read.line}: the {read.side} waits for bytes that are never written")
@@ -72,7 +87,7 @@ fn main() -> u8 {
   }
 }
 
-// Returns the exit code. A run with a read that never ends is shown before it fails.
+// Returns the exit code.
 fn show_timeline(take parsed: Script, fixes: [Fix]) -> u8 {
   run = simulator.run(fix.apply(parsed, fixes))
   stalls = detector.find_stalls(run)
@@ -80,13 +95,13 @@ fn show_timeline(take parsed: Script, fixes: [Fix]) -> u8 {
     return report_error(3, "couldn't show the timeline: {e}")
   }
 
-  _ = run.finished_at()
+  _ = run.finished_at()  // This fails if a read never ends.
   0
 }
 
 // Returns the exit code.
-fn print_comparison(parsed: Script) -> u8 {
-  text = report.text(comparison.compare(parsed))
+fn print_comparison(parsed: Script, side: Side?) -> u8 {
+  text = report.text(comparison.compare(parsed, side))
   io.write_stdout(text) catch e { return report_error(3, "couldn't write the table: {e}") }
   0
 }

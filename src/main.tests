@@ -165,6 +165,7 @@ test "a mistake in the options exits with 2, and prints only an error" with scen
     ("--fix client-join,client-cork", "unknown fix \"client-cork\": expected one of {known}"),
     ("--fix client_join", "unknown fix \"client_join\": expected one of {known}"),
     ("--fix none", "unknown fix \"none\": expected one of {known}"),
+    ("--compare --side proxy", "unknown side \"proxy\": expected client or server"),
     ("--fix=", "--fix has an empty name in its list"),
     ("--fix client-join,", "--fix has an empty name in its list"),
     ("--fix client-join,,server-join", "--fix has an empty name in its list"),
@@ -184,11 +185,16 @@ test "a joined write that's too large exits with 2, even if it's never reached" 
   })
 }
 
-test "--fix with --compare exits with 2" with scenarios {
+test "options that don't go together exit with 2" with scenarios {
+  (options, message) = each(
+    ("--compare --fix client-join", "--fix can't be used with --compare"),
+    ("--side client", "--side needs --compare"),
+    ("--side client --fix client-join", "--side needs --compare"),
+  )
   with_script("client write 1", () => {
-    result = run_command("--compare --fix client-join script")
+    result = run_command("{options} script")
     expect result.exit_code == 2 and result.stdout == ""
-    expect result.stderr.contains("--fix can't be used with --compare")
+    expect result.stderr.contains(message)
   })
 }
 
@@ -247,6 +253,21 @@ test "a pair that's best gets a last row" with scenarios {
 
     """
   expect_output("--compare", stalls_both_ways, stdout)
+}
+
+test "one side's fixes can end both sides' stalls" with scenarios {
+  stdout = """
+    fix                          stalls  stalled    done   saves  segments
+    none                              2   399 ms  430 ms    0 ms         6
+    client-join                       1   199 ms  220 ms  210 ms         5
+    client-nodelay                    1   199 ms  220 ms  210 ms         6
+    client-quickack                   1   200 ms  230 ms  200 ms         6
+    client-join,client-quickack       0     0 ms   20 ms  410 ms         5
+
+    Best: client-join,client-quickack
+
+    """
+  expect_output("--compare --side client", stalls_both_ways, stdout)
 }
 
 test "a stall may cost nothing, and a long wait doesn't slow a comparison" with scenarios {
@@ -313,7 +334,9 @@ test "a comparison that can't be made prints only an error" with scenarios {
 
 test "a comparison is printed as in the model" (generated: Scenario) with scenarios {
   scenario = model_comparison.finishing(generated)
-  expect_output("--compare", scenario.script_text(), model_comparison.text(scenario))
+  side = each("", "client", "server")
+  options = if side.is_empty() { "--compare" } else { "--compare --side {side}" }
+  expect_output(options, scenario.script_text(), model_comparison.text(scenario, side))
 }
 
 test "a comparison ends as the timeline does" (scenario: Scenario) with scenarios {

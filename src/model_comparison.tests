@@ -76,9 +76,10 @@ fn best_row(scenario: Scenario, listed: [Text]) -> Row {
   panic("no set of fixes ends the model's stalls")
 }
 
-// Returns the rows of the table, and the best.
-pub fn compare(scenario: Scenario) -> (List<Row>, Row) {
-  listed: List<Text> = fix_names.filter(fix => is_listed(scenario, fix)).map(fix => "{fix}")
+// Returns the rows of the table, and the best. `side` is empty for both sides' fixes.
+pub fn compare(scenario: Scenario, side: Str) -> (List<Row>, Row) {
+  listed: List<Text> =
+    fix_names.filter(fix => fix.starts_with(side) and is_listed(scenario, fix)).map(fix => "{fix}")
   var rows = (sets_of(listed, 0) + sets_of(listed, 1)).map(set => row(scenario, set))
   best = best_row(scenario, listed)
   if best.fixes.size > 1 { rows.push(best) }
@@ -89,8 +90,8 @@ fn Row.name(self) -> Text {
   if @fixes.size == 0 { "none" } else { @fixes.join(",") }
 }
 
-pub fn text(scenario: Scenario) -> Text {
-  (rows, best) = compare(scenario)
+pub fn text(scenario: Scenario, side: Str) -> Text {
+  (rows, best) = compare(scenario, side)
   var cells: List<[Text; 6]> = [["fix", "stalls", "stalled", "done", "saves", "segments"]]
   for one in rows {
     saves = row(scenario, []).done - one.done

@@ -1,7 +1,7 @@
 // Tries the fixes on a script, and finds the smallest set of them that leaves no stall.
 pub module
 
-import script { Script }
+import script { Script, Side }
 import simulator { EndlessRead }
 import script/fix { Fix, JoinTooLarge }
 import simulator/flow { TooLarge }
@@ -10,14 +10,16 @@ import ./trial { TooManySegments, Trial, try_fixes }
 // The rows are the script as written, each listed fix alone, and then the best if it's a pair.
 pub data Comparison { rows: List<Trial>, best: Trial }
 
-pub fn compare(script: Script) -> Comparison
+// With a side, only its fixes are listed, though both sides' stalls count.
+pub fn compare(script: Script, side: Side? = none) -> Comparison
     fails EndlessRead | JoinTooLarge | TooLarge | TooManySegments {
-  listed = Fix.all.filter(fix => fix.changes(script))
+  listed = Fix.all.filter(fix => (side is none or side == fix.side) and fix.changes(script))
   var rows: List<Trial> = [try_fixes(script, [])]
   for fix in listed { rows.push(try_fixes(script, [fix])) }
   if best_of(rows) is some(best) { return Comparison { rows, best } }
 
-  // No set needs three fixes, since either nodelay or quickack ends all of one direction's stalls.
+  // Two fixes are always enough, even of one side. Its nodelay ends the stalls of what it sends,
+  // and its quickack ends those of what it receives.
   best = best_of(try_pairs(script, listed)) else panic("no pair of fixes ends the stalls")
   rows.push(best)
   Comparison { rows, best }
