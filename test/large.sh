@@ -22,6 +22,19 @@ awk 'BEGIN {
 expect_equal "$(grep -c '# STALL [0-9]*, 3 ms' out)" 100000
 expect_equal "$(grep 'stalls took' out)" "100,000 stalls took 300000 ms of the run's 600005 ms (50.0%)."
 
+# It takes a pair of fixes to end those, so the comparison tries every pair.
+"$PROGRAM" --compare script > out
+expect_equal "$(grep '^none' out | tr -s ' ')" 'none 100000 300000 ms 600000 ms 0 ms 200000'
+expect_equal "$(tail -n 1 out)" 'Best: client-join,server-nodelay'
+"$PROGRAM" --fix client-join,server-nodelay script > out
+expect_equal "$(tail -n 1 out)" 'No stalls in a run of 100002 ms.'
+
+# A comparison takes no longer for a huge write or wait.
+printf 'segment 2\nclient write 9223372036854775807\nserver wait 9223372036854775806\n' > script
+"$PROGRAM" --compare script > out
+expect_equal "$(grep '^none' out | tr -s ' ')" \
+  'none 1 199 ms 9223372036854775806 ms 0 ms 4611686018427387904'
+
 printf 'segment 1\nclient write 9223372036854775807\n' | "$PROGRAM" - > out
 grep -qF '(9223372036854775807 B delivered)' out
 rm out
