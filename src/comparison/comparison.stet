@@ -71,10 +71,6 @@ pub fn compare(script: Script, side: Side? = none) -> Comparison
   prove identical(listed, offered)
   prove every at, pair in pairs { trials[at] == try_fixes(script, pair) }
   prove every pair in pairs { is_no_worse(best, try_fixes(script, pair)) }
-  prove every i in 0..listed.size {
-    every j in i + 1..listed.size { is_no_worse(best, try_fixes(script, [listed[i], listed[j]])) }
-  }
-
   prove every i in 0..offered.size {
     every j in i + 1..offered.size {
       is_no_worse(best, try_fixes(script, [offered[i], offered[j]]))
