@@ -28,3 +28,8 @@ test "a fix whose run is too long to count is refused, though the script's own r
   expect try_fixes(script, []) succeeds
   expect compare(script) fails TooLarge {}
 }
+
+test "pairs are ordered by their first fix, and then by their second" {
+  positions = pairs_of(Fix.all[..4]).map(pair => (Int(pair[0]), Int(pair[1])))
+  expect positions == [(0, 1), (0, 2), (0, 3), (1, 2), (1, 3), (2, 3)]
+}
