@@ -5,11 +5,13 @@ That happens when the sender holds a short segment until its last one is acknowl
 algorithm), while the receiver holds that acknowledgment until more data comes.
 
 You write a script of what each side sends. `stalls` simulates both ends and opens a timeline in
-your pager, with one row for each millisecond, each stall marked, and a summary at the end.
+your pager, with one row for each millisecond, each stall marked, and a summary at the end. It can
+also try the usual fixes, and say which one works.
 
     stet build
     tmp/main examples/header-then-body.txt
     tmp/main examples/large-reply.txt | tail
+    tmp/main --compare examples/header-then-body.txt
 
 The first of those scripts is
 
@@ -94,8 +96,9 @@ examples/header-then-body.txt, that's
 | `segments` | How many segments with data the two sides send |
 
 The best is the smallest set of the listed fixes that leaves no stall, so it's `none` if there was no
-stall. Ties go to the earliest `done`, then the fewest segments, then the order of the rows. If it
-takes two fixes, the pair gets a last row, named as `--fix` takes it.
+stall. Ties go to the earliest `done`, then the fewest segments, then the order of the rows, by a
+pair's first fix and then its second. If it takes two fixes, the pair gets a last row, named as
+`--fix` takes it. The best needn't be the quickest, so look at `done` too.
 
 If you control only one end, add `--side client` or `--side server`. Then only that side's fixes are
 listed and chosen from, though both sides' stalls still count.
@@ -122,8 +125,8 @@ A real stack may differ in two ways:
 
 ## What's proved
 The proofs start from the settings and steps that were read from the script, and stop at the
-recorded run, its stalls, and which rows are drawn and marked. They hold whenever the simulation
-succeeds.
+recorded run, its stalls, which rows are drawn and marked, and a comparison's figures and best. They
+hold whenever the simulation succeeds. For a fixed run, "the script" is the edited one.
 
 Of the run:
 - Each direction has the script's segment size and latency, its sender's `nagle` and its receiver's
@@ -153,11 +156,25 @@ Of the stalls:
 Of the timeline, one row is drawn for each millisecond, in order. A row gets the mark of the stall
 that it's in, and otherwise gets none. Turning that into text is only tested.
 
+Of the fixes:
+- Each makes just its own edit to its own side. A join leaves no two writes in a row, and each
+  joined write is on its first one's line.
+- None changes a side's reads and waits, or how many bytes it writes before, between or after them.
+- Applying them fails only if a side's total bytes don't fit in 63 bits.
+
+Of a comparison, whenever one is made:
+- It has a row for the script as written, then for just those fixes that change the script and are
+  of any side that was chosen, in order, and then for the best if that's a pair.
+- A row's `stalls`, `stalled`, `done` and `segments` are those of the run that its fixes give.
+- The best is made of listed fixes, and its run has no stall. No smaller set of them does that, and
+  none of the same size does it with an earlier `done`, or as early with fewer segments.
+
 The simulation can't loop forever, though the only bound that's proved is the 63-bit clock.
 
 ## What's checked as it runs
 The simulator panics if an end leaves something undone that was due, or if the run ends at a step
-that isn't a `read`. Arithmetic and indexes that aren't proved safe are checked too.
+that isn't a `read`. A comparison panics if no set of up to two fixes ends the stalls, since it isn't
+proved that one always does. Arithmetic and indexes that aren't proved safe are checked too.
 
 ## What's only tested
 Generated scripts are compared with a plain model that moves numbered bytes one segment and one
@@ -168,7 +185,11 @@ millisecond at a time. That covers:
 - that a run succeeds, and ends when it should;
 - the whole text of every row: what each end holds, the wire, the mark and the events;
 - every figure and cause in the summary, and which advice it gives;
-- the exit code and the message for a read that never ends.
+- the exit code and the message for a read that never ends;
+- reading the options, and the timeline and summary that `--fix` gives;
+- that a comparison succeeds, its last tie-break by the order of fixes, and its whole text,
+  including `saves`.
 
-Those scripts have small numbers. Large ones, the 63-bit limits, defaults, mistakes in a script, the
-rest of the wording and the pager are tested by examples. Nothing is compared with a real TCP stack.
+Those scripts have small numbers. Large ones, the 63-bit limits, defaults, mistakes in a script or in
+the options, the rest of the wording and the pager are tested by examples. Nothing is compared with
+a real TCP stack.
