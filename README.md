@@ -163,8 +163,8 @@ Of the fixes:
 - Applying them fails only if a side's total bytes don't fit in 63 bits.
 
 Of a comparison, whenever one is made:
-- It has a row for the script as written, then for just those fixes that change the script and are
-  of any side that was chosen, in order, and then for the best if that's a pair.
+- It has a row for the script as written, then one for each listed fix, in order, and then one for
+  the best if that's a pair. A fix is listed just if it changes the script and `--side` allows it.
 - A row's `stalls`, `stalled`, `done` and `segments` are those of the run that its fixes give.
 - The best is made of listed fixes, and its run has no stall. No smaller set of them does that, and
   none of the same size does it with an earlier `done`, or as early with fewer segments.
