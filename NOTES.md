@@ -1,8 +1,10 @@
 # Notes
 
 ## Open questions about the spec
-- **Should `--fix none` be accepted?** The best may be `none`, but that isn't one of the six fixes,
-  so it's refused as unknown. A shell script that passes the best on to `--fix` has to test for it.
+- **Should `tail send` be let off rule 4?** Its ticket says that a large write goes out whole, but
+  after an earlier short segment, as with two writes of 2000 B, that would put two in flight while
+  small writes are held back. The ticket doesn't lift rule 4, and SPEC.md has it too, so there the
+  tail waits until the earlier short segment is acknowledged. That costs up to a round trip.
 
 ## Rules that must always hold
 1. Every byte that either side writes is delivered exactly once and in order.
@@ -11,7 +13,7 @@
 3. No stall is missed: if one end holds a tail, the other holds the acknowledgment that it waits
    for, and nothing is sent, that millisecond is in a stall.
 4. While small writes are held back, a sender never has more than one unacknowledged short segment
-   in flight.
+   in flight. That holds with `tail send` too.
 5. Stalls never overlap, and add up to no more than the length of the run.
 6. The timeline has one row for each millisecond, and marks just the rows that are in a stall.
 7. Running what `--compare` names as best shows no stall, and no smaller set of the listed fixes
@@ -21,8 +23,12 @@
    hold for a fixed run.
 
 ## Other rules
-- A held tail waits until all earlier data is acknowledged, as in RFC 896, and not just earlier
-  short segments.
+- With `tail hold`, a held tail waits until all earlier data is acknowledged, as in RFC 896, and not
+  just earlier short segments. So does a small write, with either setting.
+- With `tail send`, the tail of a write of a segment or more waits only for an earlier short
+  segment. That's never a stall, since the write's full segments draw the acknowledgment.
+- When such a tail is released, small writes that queued behind it go with it only if all earlier
+  data is acknowledged. If they fill its segment before then, that goes at once, like any full one.
 - A second segment of any size draws an acknowledgment.
 - If both directions are stuck at once, that's one stall with two causes. Both are named from its
   first row, even if one of those writes is made much later.
@@ -51,6 +57,8 @@
   fix is tried. It tries pairs only if every row so far has a stall, and then tries them all. A run
   or a figure that's too large exits with 2 even if its pair wouldn't have been shown.
 - Even `wait 0` ends a run of writes that `join` would join. The other side's lines don't.
+- `--fix` takes `none` as a name that changes nothing, so it doesn't undo the rest of its list. It's
+  still refused with `--compare`.
 - If `--fix` is given twice, both lists count. If `--side` is, the later one wins.
 - A table whose reader has gone away can't be written, so that exits with 3. A timeline's exits
   with 141.
