@@ -70,7 +70,9 @@ order, and a repeat or a fix that changes nothing is harmless. Line numbers are 
 | `client-nodelay`, `server-nodelay` | `nagle off`, whatever the script says |
 | `client-quickack`, `server-quickack` | `ack-delay 0`, whatever the script says |
 
-An unknown or empty name exits with 2, and so does a joined write that doesn't fit in 63 bits.
+`none` is taken too, alone or in a list, and changes nothing, so whatever `--compare` names as best
+can be passed on. An unknown or empty name exits with 2, and so does a joined write that doesn't fit
+in 63 bits.
 
 ## Comparing the fixes
 `--compare` tries the fixes for you, and prints a table instead of the timeline, with no pager. For

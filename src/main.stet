@@ -21,7 +21,7 @@ data Options {
   script: cli.FileOrDash,  // what each side sends, or - for standard input
 
   // run with fixes, which have commas between them: client-join, server-join,
-  // client-nodelay, server-nodelay, client-quickack, server-quickack
+  // client-nodelay, server-nodelay, client-quickack, server-quickack, none
   fix_lists: List<Text>,
 
   compare: Bool,     // instead of the timeline, print what each fix does, and name the best
@@ -37,7 +37,7 @@ Options is cli.Cli {
 data BadOption { message: Text }
 
 fn Options.fixes(self) -> List<Fix> fails BadOption {
-  @fix_lists.flat_map(list => list.split(',').map(fix_named))
+  @fix_lists.flat_map(list => list.split(',').filter_map(fix_named))
 }
 
 fn Options.side(self) -> Side? fails BadOption {
@@ -46,15 +46,19 @@ fn Options.side(self) -> Side? fails BadOption {
     else fail BadOption { message: "unknown side \"{name}\": expected client or server" }
 }
 
-fn fix_named(name: Str) -> Fix fails BadOption {
+// A comparison's best may be "none", so that's taken too, and names no fix.
+fn fix_named(name: Str) -> Fix? fails BadOption {
+  if name == "none" { return none }
   if name.is_empty() {
     fail BadOption { message: "--fix has an empty name in its list" }
   }
 
-  Fix.all.first_where(one => one.label == name) else {
+  found = Fix.all.first_where(one => one.label == name) else {
     known = Fix.all.map(one => one.label).join(", ")
-    fail BadOption { message: "unknown fix \"{name}\": expected one of {known}" }
+    fail BadOption { message: "unknown fix \"{name}\": expected one of {known}, none" }
   }
+
+  found
 }
 
 // Prints the message on standard error, with any control characters escaped, and returns the code.

@@ -152,22 +152,56 @@ test "fixes give the edited script's timeline, with the user's line numbers" wit
     "--fix server-nodelay,client-join",
     "--fix client-join,server-nodelay,client-join",
     "--fix client-join --fix server-nodelay",
+    "--fix client-join,none,server-nodelay",
+    "--fix server-nodelay,client-join --fix none",
   )
   with_script(text, () => {
     expect run_command("{options} script") == CommandResult { exit_code: 0, stdout }
   })
 }
 
+test "the fix none changes nothing" with scenarios {
+  text = "segment 10\nack-delay 2\nclient write 15\nserver read 15\n"
+  stdout = """
+    A row shows what each end holds, and what's on the wire, after one millisecond.
+    => is data, and -> is an acknowledgment (ack). Search for STALL to find stalls.
+
+    ms  client |wire | server  what happens
+     0     5 B |   =>|         client writes 15 B (line 3), sends 10 B
+     1     5 B |     | ack     # STALL 1, 2 ms: client holds the tail of a write (line 3); server gets 10 B
+     2     5 B |     | ack     # stall 1, 2 of 2 ms
+     3     5 B |<-   |         server acks (timer)
+     4         |   =>|         client gets ack, sends 5 B
+     5         |     | ack     server gets 5 B, reads 15 B (line 4)
+     6         |     | ack
+     7         |<-   |         server acks (timer)
+     8         |     |         client gets ack
+
+    SUMMARY
+    The client wrote 15 B (15 B delivered), and finished at 0 ms.
+    The server wrote 0 B (0 B delivered), and finished at 5 ms.
+    1 stall took 2 ms of the run's 9 ms (22.2%).
+
+    stall  from ms  length  held  cause
+        1        1    2 ms   5 B  client holds the tail of a write (line 3)
+
+    A tail is what's left of a write after its full segments, and is held until
+    they're acknowledged. Turn nagle off for the sender (TCP_NODELAY).
+
+    """
+  expect_output(each("", "--fix none", "--fix none,none"), text, stdout)
+}
+
 test "a mistake in the options exits with 2, and prints only an error" with scenarios {
-  known =
-    "client-join, server-join, client-nodelay, server-nodelay, client-quickack, server-quickack"
+  known = "client-join, server-join, client-nodelay, server-nodelay, client-quickack, server-quickack, none"
   (options, message) = each(
     ("--fix client-join,client-cork", "unknown fix \"client-cork\": expected one of {known}"),
     ("--fix client_join", "unknown fix \"client_join\": expected one of {known}"),
-    ("--fix none", "unknown fix \"none\": expected one of {known}"),
+    ("--fix None", "unknown fix \"None\": expected one of {known}"),
     ("--compare --side proxy", "unknown side \"proxy\": expected client or server"),
     ("--fix=", "--fix has an empty name in its list"),
     ("--fix client-join,", "--fix has an empty name in its list"),
+    ("--fix none,", "--fix has an empty name in its list"),
     ("--fix client-join,,server-join", "--fix has an empty name in its list"),
   )
   with_script("client write 1", () => {
@@ -188,6 +222,7 @@ test "a joined write that's too large exits with 2, even if it's never reached" 
 test "options that don't go together exit with 2" with scenarios {
   (options, message) = each(
     ("--compare --fix client-join", "--fix can't be used with --compare"),
+    ("--compare --fix none", "--fix can't be used with --compare"),
     ("--side client", "--side needs --compare"),
     ("--side client --fix client-join", "--side needs --compare"),
   )
@@ -337,6 +372,15 @@ test "a comparison is printed as in the model" (generated: Scenario) with scenar
   side = each("", "client", "server")
   options = if side.is_empty() { "--compare" } else { "--compare --side {side}" }
   expect_output(options, scenario.script_text(), model_comparison.text(scenario, side))
+}
+
+test "any best can be passed to --fix, and then shows no stall" (generated: Scenario)
+    with scenarios {
+  with_script(model_comparison.finishing(generated).script_text(), () => {
+    best = run_command("--compare script").stdout.words().last() else panic("there's no table")
+    result = run_command("--fix {best} script")
+    expect result.exit_code == 0 and result.stdout.contains("\nNo stalls in a run")
+  })
 }
 
 test "a comparison ends as the timeline does" (scenario: Scenario) with scenarios {
