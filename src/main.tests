@@ -36,7 +36,14 @@ test "a script whose lines end in CR alone isn't taken for one long comment" wit
 test "a misspelled side is told how a line begins" with scenarios {
   with_script("clinet write 100\n", () => {
     expect run_command("script").stderr
-      == "stalls: line 1: a line has to begin with client, server, segment, latency, nagle or ack-delay\n"
+      == "stalls: line 1: a line has to begin with client, server, segment, latency, nagle, tail or ack-delay\n"
+  })
+}
+
+test "a wrong value for tail is told its line and both values" with scenarios {
+  with_script("latency 5\nserver tail on\nserver write 5000\n", () => {
+    expect run_command("script")
+      == CommandResult { exit_code: 2, stderr: "stalls: line 2: expected hold or send\n" }
   })
 }
 

@@ -36,8 +36,16 @@ pub spec fn bytes_to_read(steps: [Step]) -> Int {
   steps.sum(step => if step.action is :read(bytes) { bytes } else { 0 })
 }
 
+// What a socket does with the rest of a large write, after sending its full segments.
+pub type Tail = hold | send
+
 // One side's socket options, and the steps that it takes in order.
-pub data Plan { nagle: Bool = true, ack_delay: NonNegative = 200, steps: List<Step> = [] }
+pub data Plan {
+  nagle: Bool = true,
+  tail: Tail = :hold,
+  ack_delay: NonNegative = 200,
+  steps: List<Step> = [],
+}
 
 pub data Script {
   segment_size: Positive = 1460,
@@ -56,13 +64,14 @@ pub fn Script.plan(self, side: Side) -> edit Plan {
 pub table Problem | message: Str {
   not_utf8        | "the text isn't UTF-8"
   odd_line_break  | "a line has to end with LF or CR LF, and not another line break"
-  unknown_start   | "a line has to begin with client, server, segment, latency, nagle or ack-delay"
-  unknown_word    | "expected write, read, wait, segment, latency, nagle or ack-delay"
+  unknown_start   | "a line has to begin with client, server, segment, latency, nagle, tail or ack-delay"
+  unknown_word    | "expected write, read, wait, segment, latency, nagle, tail or ack-delay"
   not_one_value   | "expected exactly one value, as in `client write 100` or `nagle off`"
   needs_side      | "a step has to begin with client or server"
   has_side        | "segment and latency are the same for both sides, so they take no side"
   late_setting    | "a setting lasts for the whole run, so it has to come before the first step"
   not_on_or_off   | "expected on or off"
+  unknown_tail    | "expected hold or send"
   not_a_number    | "expected a whole number of bytes or milliseconds, in digits alone"
   zero            | "the number has to be at least 1"
   too_large       | "the number doesn't fit in 63 bits"
@@ -109,6 +118,7 @@ fn Script.set(edit self, side: Side?, word: Str, values: [Str]) {
     "segment" => @segment_size = positive(only(values))
     "latency" => @latency = positive(only(values))
     "nagle" => for one in sides { @plan(one).nagle = is_on(only(values)) }
+    "tail" => for one in sides { @plan(one).tail = tail_named(only(values)) }
     "ack-delay" => for one in sides { @plan(one).ack_delay = number(only(values)) }
     else => fail if side is none { Problem.unknown_start } else { Problem.unknown_word }
   }
@@ -135,3 +145,5 @@ fn is_on(word: Str) -> Bool {
     else => fail Problem.not_on_or_off
   }
 }
+
+fn tail_named(word: Str) -> Tail { Tail.from_name(word) else fail Problem.unknown_tail }

@@ -6,6 +6,8 @@ const every_kind_of_line = """
   server nagle on
   ack-delay 40
   client ack-delay 0
+  tail send
+  server tail hold
 
   client write 100
   server read 100
@@ -18,20 +20,28 @@ test "every kind of line is read" {
     latency: 7,
     client: Plan {
       nagle: false,
+      tail: :send,
       ack_delay: 0,
-      steps: [Step { line: 9, action: :write(100) }, Step { line: 11, action: :wait(0) }],
+      steps: [Step { line: 11, action: :write(100) }, Step { line: 13, action: :wait(0) }],
     },
-    server: Plan { nagle: true, ack_delay: 40, steps: [Step { line: 10, action: :read(100) }] },
+    server: Plan {
+      nagle: true,
+      tail: :hold,
+      ack_delay: 40,
+      steps: [Step { line: 12, action: :read(100) }],
+    },
   }
 }
 
 test "what a script leaves out has a default" {
-  plan = Plan { nagle: true, ack_delay: 200, steps: [] }
+  plan = Plan { nagle: true, tail: :hold, ack_delay: 200, steps: [] }
   expect parse("") == Script { segment_size: 1460, latency: 1, client: plan, server: plan }
 }
 
 test "the last setting wins" {
   expect parse("client nagle off\nnagle on").client.nagle
+  expect parse("client tail send\ntail hold") == parse("")
+  expect parse("client tail hold\ntail send") == parse("client tail send\nserver tail send")
   expect parse("latency 3\nlatency 4").latency == 4
 }
 
@@ -54,6 +64,9 @@ test "a mistake is reported with its line" {
     ("server segment 5", Problem.has_side),
     ("client latency 5", Problem.has_side),
     ("nagle yes", Problem.not_on_or_off),
+    ("tail off", Problem.unknown_tail),
+    ("client tail", Problem.not_one_value),
+    ("tail hold send", Problem.not_one_value),
     ("client wait 200ms", Problem.not_a_number),
     ("client wait -1", Problem.not_a_number),
     ("client write 0", Problem.zero),
@@ -66,6 +79,7 @@ test "a mistake is reported with its line" {
 }
 
 expect parse("server wait 1\nclient nagle off") fails BadLine { line: 2, problem: :late_setting }
+expect parse("server wait 1\ntail send") fails BadLine { line: 2, problem: :late_setting }
 expect parse([0xff]) fails BadLine { line: 1, problem: :not_utf8 }
 
 test "damaged text is read or refused" (position: u16, new_byte: u8?) {
