@@ -67,6 +67,30 @@ test "the recorded arrivals hold each written byte once, in order" (scenario: Sc
   expect arrived == written
 }
 
+test "with nagle on, no two short segments are ever unacknowledged" (generated: Scenario) {
+  var scenario = copy generated
+  for edit party in scenario.parties { party.nagle = true }
+  side = each(Side.all)
+  var ends = List<Int>()
+  for frame in simulator.run(parse(scenario.script_text())).frames {
+    for event in frame.activity(side).events {
+      if event is :sent(burst) and burst.size < scenario.segment_size { ends.push(burst.end) }
+    }
+
+    expect ends.count(end => end > frame.activity(side).progress.acked) <= 1
+  }
+}
+
+test "with nagle off, the tail setting makes no difference" (generated: Scenario) {
+  var scenario = copy generated
+  index = each(0, 1)
+  scenario.parties[index].nagle = false
+  scenario.parties[index].tail = :hold
+  held = lines_drawn(scenario)
+  scenario.parties[index].tail = :send
+  expect lines_drawn(scenario) == held
+}
+
 test "the stalls are the model's stalled milliseconds" (scenario: Scenario) {
   stalls = find_stalls(simulator.run(parse(scenario.script_text())))
   for now, hosts in scenario.play() {

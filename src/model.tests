@@ -7,7 +7,10 @@ type SegmentSize = Int where 1 <= it <= 5
 type Latency = Int where 1 <= it <= 4
 
 pub type Step = write(Bytes) | read(Bytes) | wait(Millis)
-pub data Party { nagle: Bool, ack_delay: Millis, steps: List<Step> }
+pub type Tail = hold | send
+
+// A party with no `tail` has a blank line in its place.
+pub data Party { nagle: Bool, tail: Tail?, ack_delay: Millis, steps: List<Step> }
 pub data Scenario { segment_size: SegmentSize, latency: Latency, parties: [Party; 2] }
 
 pub const names = ["client", "server"]
@@ -32,6 +35,7 @@ pub fn Scenario.script_text(self) -> Text {
   for index, party in @parties {
     name = names[index]
     settings.add("{name} nagle {if party.nagle { "on" } else { "off" }}\n")
+    settings.add(if party.tail is some(tail) { "{name} tail {tail.name}\n" } else { "\n" })
     settings.add("{name} ack-delay {party.ack_delay}\n")
     for step in party.steps {
       steps.add(match step {
@@ -47,7 +51,7 @@ pub fn Scenario.script_text(self) -> Text {
 
 // The line of `script_text` that has a party's first step.
 fn Scenario.first_line(self, index: Int) -> Int {
-  7 + @parties[..index].sum(party => party.steps.size)
+  9 + @parties[..index].sum(party => party.steps.size)
 }
 
 // `written` is the sender's total so far, which tells the segments of one write from the next's.
@@ -83,11 +87,29 @@ fn Host.send(edit self, payload: [Int], arrives: Int) {
   if payload.size > 0 { @unacked.push(copy payload) }
 }
 
+// With `tail send`, how many of the held bytes it takes to finish every large write.
+fn Host.bytes_to_finish(self, party: Party) -> Int {
+  if party.tail != :send { return 0 }
+  last = @buffer.find_last_where(byte => not @small_lines.has(@line_of_byte[byte])) else return 0
+  last + 1
+}
+
+// The segments that have to be acknowledged before the host may send a short one.
+fn Host.awaited(self, scenario: Scenario, party: Party) -> List<List<Int>> {
+  if not party.nagle { return [] }
+  if @bytes_to_finish(party) == 0 { return @unacked }
+  @unacked.filter(segment => segment.size < scenario.segment_size)
+}
+
 fn Host.flush(edit self, scenario: Scenario, party: Party, now: Int) {
   var sizes = List<Int>(), carries_ack = @ack_due is not none
   while @buffer.size > 0 {
-    size = min(@buffer.size, scenario.segment_size)
-    if size < scenario.segment_size and party.nagle and @unacked.size > 0 { break }
+    var size = min(@buffer.size, scenario.segment_size)
+    if size < scenario.segment_size and party.nagle and @unacked.size > 0 {
+      if @awaited(scenario, party).size > 0 { break }
+      size = @bytes_to_finish(party)
+    }
+
     @send(copy @buffer[..size], now + scenario.latency)
     @buffer.remove_range(0, size)
     sizes.push(size)

@@ -123,7 +123,7 @@ internal fn Endpoint.act(edit self, edit incoming: Flow, now: NonNegative) -> Li
     fails TooLarge {
   claim if succeeds { is_senders_change(result, old @outgoing, @outgoing) }
   claim if succeeds { is_receivers_change(result, old incoming, incoming, now) }
-  claim if succeeds { not @outgoing.rules.lets_data_go(@outgoing.progress) }
+  claim if succeeds { @outgoing.sendable_bytes() == 0 }
   claim if succeeds { identical(@steps, old @steps) and @cannot_read(incoming) }
   claim if succeeds {
     lines_and_sizes(@writes) == lines_and_sizes(old @writes) + writes_in(result)
@@ -154,7 +154,7 @@ internal fn Endpoint.act(edit self, edit incoming: Flow, now: NonNegative) -> Li
     if not @take_step(incoming, now, edit events) { break }
   }
 
-  prove not @outgoing.rules.lets_data_go(@outgoing.progress)
+  prove @outgoing.sendable_bytes() == 0
   if incoming.rules.lets_ack_go(incoming.progress, now) {
     acknowledge(edit incoming, :timer, now, edit events)
   }
@@ -190,7 +190,7 @@ fn Endpoint.transmit(edit self, edit incoming: Flow, now: NonNegative, edit even
   claim keeps_receivers_change(old events, events, old incoming, incoming, now)
   claim keeps_senders_change(old events, events, old @outgoing, @outgoing)
   claim writes_in(events) == writes_in(old events)
-  claim not @outgoing.rules.lets_data_go(@outgoing.progress)
+  claim @outgoing.sendable_bytes() == 0
 
   while @outgoing.send(now) is some(burst) {
     decreases @outgoing.progress.held_bytes()

@@ -3,12 +3,13 @@
 // stream, and a time is in milliseconds from the start of the run.
 pub module
 
-import script { NonNegative, Positive }
+import script { NonNegative, Positive, Tail }
 
 pub data Rules {
   segment_size: Positive,
   latency: Positive,
   nagle: Bool,             // the sender's
+  tail: Tail,              // the sender's
   ack_delay: NonNegative,  // the receiver's
 }
 
@@ -27,12 +28,8 @@ pub fn Progress.holds_ack(self) -> Bool { @ack_sent < @delivered }
 pub fn Progress.has_data_in_flight(self) -> Bool { @delivered < @sent }
 pub fn Progress.has_ack_in_flight(self) -> Bool { @acked < @ack_sent }
 
-// Nagle's rule. A full segment may always go, but a short one waits until all that was sent before
-// it has been acknowledged.
-pub fn Rules.lets_data_go(self, progress: Progress) -> Bool {
-  held = progress.held_bytes()
-  held >= @segment_size or (held > 0 and (not @nagle or progress.acked == progress.sent))
-}
+// Whether the tail of a write of that size may follow its full segments at once.
+pub fn Rules.sends_whole(self, bytes: Int) -> Bool { @tail is :send and bytes >= @segment_size }
 
 pub fn Rules.lets_ack_go(self, progress: Progress, now: NonNegative) -> Bool {
   progress.holds_ack() and now - progress.ack_held_since >= @ack_delay
@@ -70,7 +67,9 @@ pub type Flow {
   pub readonly progress: Progress = Progress {},
   internal readonly bursts: List<Burst> = [],  // all that were ever sent
   internal readonly bursts_arrived: Size = 0,
-  acks: Deque<Ack> = Deque(),  // those in flight
+  internal readonly whole_write_end: NonNegative = 0,    // of the latest that's to go out whole
+  internal readonly short_segment_end: NonNegative = 0,  // of the latest that was sent
+  acks: Deque<Ack> = Deque(),                            // those in flight
 }
   // No byte is forgotten once it's written, and none can be delivered again.
   claim every method {
@@ -107,16 +106,31 @@ pub fn Flow.write(edit self, bytes: Positive) fails TooLarge {
   claim if succeeds { @progress.written == old @progress.written + bytes }
 
   @progress.written = @progress.written.checked_add(bytes) else fail TooLarge {}
+  if @rules.sends_whole(bytes) { @whole_write_end = @progress.written }
 }
 
-// Sends all the full segments that are held, or else the short one if it may go.
-pub fn Flow.send(edit self, now: NonNegative) -> Burst? {
-  if not @rules.lets_data_go(@progress) { return none }
+// How many of the held bytes may go in the next burst.
+internal fn Flow.sendable_bytes(self) -> Int {
   held = @progress.held_bytes()
-  size = min(held, @rules.segment_size)
-  burst = Burst { sent_at: now, start: @progress.sent, end: @progress.written - held % size, size }
+  if held >= @rules.segment_size { return held - held % @rules.segment_size }
+
+  // By Nagle's rule, a short segment waits until all that was sent before it is acknowledged.
+  if not @rules.nagle or @progress.acked == @progress.sent { return held }
+
+  // The tail of a write that goes out whole waits only for an earlier short segment, so that there
+  // are never two in flight. Small writes behind it stay held.
+  if @progress.acked < @short_segment_end { 0 } else { max(@whole_write_end - @progress.sent, 0) }
+}
+
+// Sends all the full segments that are held, or else a short one if it may go.
+pub fn Flow.send(edit self, now: NonNegative) -> Burst? {
+  bytes = @sendable_bytes()
+  if bytes == 0 { return none }
+  size = min(bytes, @rules.segment_size)
+  burst = Burst { sent_at: now, start: @progress.sent, end: @progress.sent + bytes, size }
   @bursts.push(burst)
   @progress.sent = burst.end
+  if size < @rules.segment_size { @short_segment_end = burst.end }
   burst
 }
 

@@ -1,4 +1,4 @@
-const usual = Rules { segment_size: 100, latency: 5, nagle: true, ack_delay: 200 }
+const usual = Rules { segment_size: 100, latency: 5, nagle: true, tail: :hold, ack_delay: 200 }
 
 test "a short write goes at once if nothing is unacknowledged, and the next waits for that" {
   var flow = Flow(usual)

@@ -159,6 +159,7 @@ fn rules_for(script: Script, sender: Side) -> Rules {
     segment_size: script.segment_size,
     latency: script.latency,
     nagle: script.plan(sender).nagle,
+    tail: script.plan(sender).tail,
     ack_delay: script.plan(sender.peer()).ack_delay,
   }
 }
