@@ -72,6 +72,8 @@ pub data Host {
   received: List<Int> = [],
   bytes_read: Int = 0,
   ack_due: Int? = none,
+  ack_sent: Int = 0,
+  ack_awaited: Int = 0,      // the acknowledgment that would release the first held byte
   sent_now: List<Int> = [],  // each segment's size in this millisecond, with 0 for a bare ack
   events: List<Text> = [],   // what it did in this millisecond, in the timeline's words
 }
@@ -84,6 +86,7 @@ fn Host.send(edit self, payload: [Int], arrives: Int) {
   @wire.push(Packet { arrives, payload: copy payload, ack: @received.size, written: @written })
   @sent_now.push(payload.size)
   @ack_due = none
+  @ack_sent = @received.size
   if payload.size > 0 { @unacked.push(copy payload) }
 }
 
@@ -187,6 +190,8 @@ fn Host.tick(edit self, edit peer: Host, scenario: Scenario, party: Party, now: 
     @send([], now + scenario.latency)
     @events.push("acks (timer)")
   }
+
+  @ack_awaited = @awaited(scenario, party).last().map(segment => segment[0] + segment.size) else 0
 }
 
 // Returns the client and the server as they are at the end of each millisecond.
@@ -213,9 +218,13 @@ pub fn Scenario.play(self, fixes: [Text] = []) -> List<[Host; 2]> {
   }
 }
 
-// The sender holds bytes, and the receiver has all that was sent and holds its acknowledgment.
+// The sender holds bytes, and the receiver has all that was sent and holds the acknowledgment that
+// they wait for.
 pub fn Host.is_stuck_on(self, receiver: Host) -> Bool {
-  @buffer.size > 0 and receiver.ack_due is not none and receiver.received.size == @buffer[0]
+  @buffer.size > 0
+    and receiver.ack_due is not none
+    and receiver.received.size == @buffer[0]
+    and receiver.ack_sent < @ack_awaited
 }
 
 pub fn is_stalled(hosts: [Host; 2]) -> Bool {

@@ -2,7 +2,7 @@
 pub module
 
 import script { NonNegative, Side }
-import simulator { Activity, Frame, Run, follows, nothing_may_go }
+import simulator { Account, Activity, Frame, Run, follows, nothing_may_go }
 import simulator/flow { Progress, Rules }
 
 pub type Pattern =
@@ -34,8 +34,17 @@ spec fn waits_both_ways(rules: Rules, progress: Progress, frame_end: Int) -> Boo
     and nothing_may_go(rules, progress, frame_end)
 }
 
+// With `tail send`, the first held byte is from a write of a segment or more, so it doesn't wait
+// for the last segment to be acknowledged.
+spec fn holds_whole_write(account: Account, sent: Int) -> Bool {
+  account.rules.tail is :send and any write in account.writes {
+    write.start <= sent < write.end and write.end - write.start >= account.rules.segment_size
+  }
+}
+
 spec fn is_waiting(run: Run, frame: Frame, sender: Side) -> Bool {
   waits_both_ways(run.account(sender).rules, frame.activity(sender).progress, frame.end)
+    and not holds_whole_write(run.account(sender), frame.activity(sender).progress.sent)
 }
 
 spec fn is_silent(frame: Frame) -> Bool {
@@ -128,10 +137,11 @@ pub fn find_stalls(run: Run) -> List<Stall> {
       every cause in last.causes { is_waiting(run, run.frames[at - 1], cause.sender) }
     }
 
-    if not is_stalled(frame) { continue }
+    if not may_be_stalled(frame) { continue }
 
     // A direction stays stuck until something is sent, so a stall's last frame has all its causes.
     causes = causes_in(run, frame)
+    if causes.is_empty() { continue }
     var start = frame.start
     if stalls.last() is some(last) and last.end == frame.start {
       proof stays_stuck(run, at, :client)
@@ -154,7 +164,7 @@ proof fn stays_stuck(run: Run, at: Int, sender: Side) {
   prove follows(run.frames[at - 1].activity(sender).progress, run.frames[at], sender)
 }
 
-fn is_stalled(frame: Frame) -> Bool {
+fn may_be_stalled(frame: Frame) -> Bool {
   (is_stuck(frame.client.progress) or is_stuck(frame.server.progress))
     and not has_sends(frame.client)
     and not has_sends(frame.server)
@@ -181,6 +191,11 @@ fn cause_of(run: Run, sender: Side, progress: Progress) -> Cause? {
   if not is_stuck(progress) { return none }
   account = run.account(sender)
   write = account.writes[account.writes.partition_point(made => made.end <= progress.sent)]
+
+  // Such a tail waits only for an earlier short segment. A full one has followed that, so its
+  // acknowledgment is on the wire, and isn't the one that the receiver holds.
+  if account.rules.sends_whole(write.end - write.start) { return none }
+
   is_small = write.end - write.start < account.rules.segment_size
   Cause {
     sender,

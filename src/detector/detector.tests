@@ -49,3 +49,14 @@ test "a millisecond in which the stuck sender sends an acknowledgment isn't stal
   lines = ["client ack-delay 40", "client write 1", "client write 2", "server write 3"]
   expect stalls_of(lines).map(stall => (stall.start, stall.end)) == [(1, 41), (42, 201)]
 }
+
+test "with tail send, a tail that waits for an acknowledgment on the wire isn't a stall" {
+  // From 5 ms to 10 ms the client holds 540 B, and the server holds a later acknowledgment.
+  lines: List<Text> = ["latency 5", "tail send", "client write 2000", "client write 2000"]
+  expect stalls_of(lines) == []
+  expect stalls_of(lines + ["client write 1"]) == []
+
+  // Nor is it a second cause of the other direction's stall.
+  expect stalls_of(lines + ["server write 1", "server wait 6", "server write 2"])
+    == [Stall { start: 6, end: 10, causes: [small_write(:server, 7, 2)] }]
+}
