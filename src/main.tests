@@ -473,3 +473,102 @@ test "with tail send, a small write still stalls" with scenarios {
     """
   expect_output("", text, stdout)
 }
+
+test "a comparison keeps tail send, and a joined write goes out whole" with scenarios {
+  text = """
+    latency 5
+    tail send
+    client write 1000
+    client write 1000
+    server read 2000
+    server write 5000
+    client read 5000
+    """
+  stdout = """
+    fix              stalls  stalled    done   saves  segments
+    none                  1   200 ms  220 ms    0 ms         6
+    client-join           0     0 ms   10 ms  210 ms         6
+    client-nodelay        0     0 ms   10 ms  210 ms         6
+    server-nodelay        1   200 ms  220 ms    0 ms         6
+    client-quickack       1   200 ms  220 ms    0 ms         6
+    server-quickack       0     0 ms   20 ms  200 ms         6
+
+    Best: client-join
+
+    """
+  expect_output("--compare", text, stdout)
+}
+
+test "a comparison keeps each side's own tail setting" with scenarios {
+  text = """
+    latency 5
+    tail send
+    server tail hold
+    client write 2000
+    server read 2000
+    server write 5000
+    client read 5000
+    """
+  stdout = """
+    fix              stalls  stalled    done   saves  segments
+    none                  1   199 ms  220 ms    0 ms         6
+    client-nodelay        1   199 ms  220 ms    0 ms         6
+    server-nodelay        0     0 ms   10 ms  210 ms         6
+    client-quickack       0     0 ms   20 ms  200 ms         6
+    server-quickack       1   199 ms  220 ms    0 ms         6
+
+    Best: server-nodelay
+
+    """
+  expect_output("--compare", text, stdout)
+}
+
+test "held bytes that a large write pushes out don't stall" with scenarios {
+  text = """
+    latency 5
+    client tail send
+    client write 1460
+    client write 100
+    client write 1460
+    server read 3020
+    server write 20
+    client read 20
+    """
+  stdout = """
+    fix              stalls  stalled   done  saves  segments
+    none                  0     0 ms  10 ms   0 ms         4
+    client-join           0     0 ms  10 ms   0 ms         4
+    client-nodelay        0     0 ms  10 ms   0 ms         4
+    server-nodelay        0     0 ms  10 ms   0 ms         4
+    client-quickack       0     0 ms  10 ms   0 ms         4
+    server-quickack       0     0 ms  10 ms   0 ms         4
+
+    Best: none
+
+    """
+  expect_output("--compare", text, stdout)
+}
+
+test "a small write that fills a segment stalls until it's joined" with scenarios {
+  text = """
+    latency 5
+    client tail send
+    client write 2920
+    client write 1000
+    client write 1000
+    server read 4920
+    """
+  stdout = """
+    fix              stalls  stalled    done   saves  segments
+    none                  1   199 ms  215 ms    0 ms         4
+    client-join           0     0 ms    5 ms  210 ms         4
+    client-nodelay        0     0 ms    5 ms  210 ms         4
+    server-nodelay        1   199 ms  215 ms    0 ms         4
+    client-quickack       1   199 ms  215 ms    0 ms         4
+    server-quickack       0     0 ms   15 ms  200 ms         4
+
+    Best: client-join
+
+    """
+  expect_output("--compare", text, stdout)
+}

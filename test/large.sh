@@ -29,11 +29,22 @@ expect_equal "$(tail -n 1 out)" 'Best: client-join,server-nodelay'
 "$PROGRAM" --fix client-join,server-nodelay script > out
 expect_equal "$(tail -n 1 out)" 'No stalls in a run of 100002 ms.'
 
+# With `tail send`, only the client's small writes stall, so one fix is enough.
+{ echo 'tail send'; cat script; } > whole
+"$PROGRAM" whole > out
+expect_equal "$(grep -c '# STALL [0-9]*, 3 ms: client holds a small write' out)" 50000
+expect_equal "$(grep -c '# STALL' out)" 50000
+"$PROGRAM" --compare whole > out
+expect_equal "$(tail -n 1 out)" 'Best: client-join'
+
 # A comparison takes no longer for a huge write or wait.
 printf 'segment 2\nclient write 9223372036854775807\nserver wait 9223372036854775806\n' > script
 "$PROGRAM" --compare script > out
 expect_equal "$(grep '^none' out | tr -s ' ')" \
   'none 1 199 ms 9223372036854775806 ms 0 ms 4611686018427387904'
+{ echo 'tail send'; cat script; } | "$PROGRAM" --compare - > out
+expect_equal "$(grep '^none' out | tr -s ' ')" \
+  'none 0 0 ms 9223372036854775806 ms 0 ms 4611686018427387904'
 
 printf 'segment 1\nclient write 9223372036854775807\n' | "$PROGRAM" - > out
 grep -qF '(9223372036854775807 B delivered)' out

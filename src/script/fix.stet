@@ -59,6 +59,7 @@ spec fn is_join_of(joined: [Step], steps: [Step]) -> Bool {
 spec fn is_edited(before: Plan, after: Plan, join: Bool, nodelay: Bool, quickack: Bool) -> Bool {
   (if join { is_join_of(after.steps, before.steps) } else { after.steps == before.steps })
     and after.nagle == (before.nagle and not nodelay)
+    and after.tail == before.tail
     and after.ack_delay == if quickack { 0 } else { before.ack_delay }
 }
 

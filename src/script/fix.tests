@@ -23,8 +23,8 @@ test "a fix overrides just one setting of one side" {
     (Fix.client_quickack, "client ack-delay 0"),
     (Fix.server_quickack, "server ack-delay 0"),
   )
-  expect apply(script_of(["nagle on", "ack-delay 40"]), [fix])
-    == script_of(["nagle on", "ack-delay 40", setting])
+  expect apply(script_of(["nagle on", "tail send", "ack-delay 40"]), [fix])
+    == script_of(["nagle on", "tail send", "ack-delay 40", setting])
 }
 
 test "a joined write has to fit in 63 bits" {
