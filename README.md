@@ -53,10 +53,25 @@ doesn't matter how the two sides' lines are mixed. `#` starts a comment. SIDE is
 | `segment BYTES` | The size of a full segment | 1460 |
 | `latency MS` | The time from one end to the other, at least 1 | 1 |
 | `[SIDE] nagle on` or `off` | Whether that side holds back its small writes | on |
+| `[SIDE] tail hold` or `send` | Whether that side holds back the [tail of a large write](#large-writes) too | hold |
 | `[SIDE] ack-delay MS` | How long that side may hold an acknowledgment | 200 |
 | `SIDE write BYTES` | Write a message, which takes no time | |
 | `SIDE read BYTES` | Block until that many more bytes have arrived | |
 | `SIDE wait MS` | Leave a gap before the next step | |
+
+### Large writes
+A write's tail is what's left after its full segments. With `tail hold`, it's held back like a small
+write. With `tail send`, a write of a segment or more goes out whole: its tail leaves as one short
+segment, right behind the full ones. Bytes that were already held go first, and fill the first
+segment. Writes shorter than a segment are still held back, even if part of one has filled a
+segment, so their stalls still show. With `nagle off`, the setting makes no difference.
+
+There's one exception, since a sender with `nagle on` never has two short segments unacknowledged.
+If an earlier one still is, as with two writes of 2000 B in a row, the tail waits for that
+acknowledgment. The write's full segments draw it, so the wait is at most a round trip, and isn't a
+stall.
+
+`--fix` and `--compare` keep the setting in every run, and a joined write counts as one write.
 
 ## Fixes
 `--fix LIST` runs the script as if you had edited it. LIST has commas between its fixes, in any
@@ -111,17 +126,18 @@ tried run or a figure that doesn't fit in 63 bits.
 
 ## What's simulated
 A full segment is sent at once. With `nagle on`, a short one waits until all earlier data is
-acknowledged. A receiver acknowledges every second segment, whenever it sends data of its own, and
-otherwise when its delay runs out. Nothing is lost or reordered, and there's no limit on bandwidth
-or window size.
+acknowledged, unless it's a tail under `tail send`. A receiver acknowledges every second segment,
+whenever it sends data of its own, and otherwise when its delay runs out. Nothing is lost or
+reordered, and there's no limit on bandwidth or window size.
 
 A millisecond is stalled if a sender holds bytes, the receiver has its last segment and holds the
-acknowledgment, and neither end sends anything. The time that the segment and the acknowledgment
-spend on the wire isn't counted.
+acknowledgment that they wait for, and neither end sends anything. The time that the segment and the
+acknowledgment spend on the wire isn't counted.
 
 A real stack may differ in two ways:
 - Linux may not hold the tail of one large write, since it waits only for earlier *short* segments.
-  So a stall like the one in examples/large-reply.txt may not happen there.
+  So a stall like the one in examples/large-reply.txt may not happen there. To simulate that, add
+  [`tail send`](#large-writes) to the script.
 - Some stacks count only full segments toward an acknowledgment. Writes of 100 B and then 1500 B
   would stall there, and get "No stalls" here.
 
