@@ -3,6 +3,7 @@ pub module
 
 import script { NonNegative, Side }
 import simulator { Account, Activity, Frame, Run, follows, nothing_may_go }
+import simulator/endpoint { Write, are_end_to_end, end_of_writes }
 import simulator/flow { Progress, Rules }
 
 pub type Pattern =
@@ -105,6 +106,13 @@ pub fn find_stalls(run: Run) -> List<Stall> {
     stall.causes.size > 0 and every cause in stall.causes { run.account(cause.sender).rules.nagle }
   }
 
+  // Nobody who has `tail send` is told of a stall on a tail.
+  claim every stall in result {
+    every cause in stall.causes {
+      if cause.pattern is :leftover_tail { run.account(cause.sender).rules.tail is :hold }
+    }
+  }
+
   // Each cause is true as of the stall's last millisecond.
   claim every stall in result {
     any frame in run.frames {
@@ -137,11 +145,10 @@ pub fn find_stalls(run: Run) -> List<Stall> {
       every cause in last.causes { is_waiting(run, run.frames[at - 1], cause.sender) }
     }
 
-    if not may_be_stalled(frame) { continue }
+    if not is_stalled(run, frame) { continue }
 
     // A direction stays stuck until something is sent, so a stall's last frame has all its causes.
     causes = causes_in(run, frame)
-    if causes.is_empty() { continue }
     var start = frame.start
     if stalls.last() is some(last) and last.end == frame.start {
       proof stays_stuck(run, at, :client)
@@ -164,15 +171,31 @@ proof fn stays_stuck(run: Run, at: Int, sender: Side) {
   prove follows(run.frames[at - 1].activity(sender).progress, run.frames[at], sender)
 }
 
-fn may_be_stalled(frame: Frame) -> Bool {
-  (is_stuck(frame.client.progress) or is_stuck(frame.server.progress))
+fn is_stalled(run: Run, frame: Frame) -> Bool {
+  proved require run.frames.has(frame)
+  claim result == is_mutual_wait(run, frame)
+
+  (is_stuck(run, frame, :client) or is_stuck(run, frame, :server))
     and not has_sends(frame.client)
     and not has_sends(frame.server)
 }
 
 // An end never holds what it may send, so it's enough to look at what's held.
-fn is_stuck(progress: Progress) -> Bool {
-  progress.held_bytes() > 0 and not progress.has_data_in_flight() and progress.holds_ack()
+fn is_stuck(run: Run, frame: Frame, sender: Side) -> Bool {
+  proved require run.frames.has(frame)
+  claim result == is_waiting(run, frame, sender)
+
+  progress = frame.activity(sender).progress
+  if progress.held_bytes() == 0 or progress.has_data_in_flight() or not progress.holds_ack() {
+    return false
+  }
+
+  // The tail of a write that goes out whole waits only for an earlier short segment. A full one has
+  // followed that, so its acknowledgment is on the wire, and isn't the one that the receiver holds.
+  account = run.account(sender)
+  if account.rules.tail is :hold { return true }
+  write = write_with(account.writes, progress.sent)
+  not account.rules.sends_whole(write.end - write.start)
 }
 
 fn has_sends(activity: Activity) -> Bool {
@@ -184,18 +207,21 @@ fn causes_in(run: Run, frame: Frame) -> List<Cause> {
   claim every cause in result { is_true_of(run, frame, cause) }
   claim blames_all_who_wait(run, frame, result)
 
-  Side.all.filter_map(sender => cause_of(run, sender, frame.activity(sender).progress))
+  var causes = List<Cause>()
+  if cause_of(run, frame, :client) is some(cause) { causes.push(cause) }
+  if cause_of(run, frame, :server) is some(cause) { causes.push(cause) }
+  causes
 }
 
-fn cause_of(run: Run, sender: Side, progress: Progress) -> Cause? {
-  if not is_stuck(progress) { return none }
+fn cause_of(run: Run, frame: Frame, sender: Side) -> Cause? {
+  proved require run.frames.has(frame)
+  claim (result is not none) == is_waiting(run, frame, sender)
+  claim if result is some(cause) { cause.sender == sender and is_true_of(run, frame, cause) }
+
+  if not is_stuck(run, frame, sender) { return none }
   account = run.account(sender)
-  write = account.writes[account.writes.partition_point(made => made.end <= progress.sent)]
-
-  // Such a tail waits only for an earlier short segment. A full one has followed that, so its
-  // acknowledgment is on the wire, and isn't the one that the receiver holds.
-  if account.rules.sends_whole(write.end - write.start) { return none }
-
+  progress = frame.activity(sender).progress
+  write = write_with(account.writes, progress.sent)
   is_small = write.end - write.start < account.rules.segment_size
   Cause {
     sender,
@@ -203,4 +229,25 @@ fn cause_of(run: Run, sender: Side, progress: Progress) -> Cause? {
     line: write.line,
     held_bytes: progress.held_bytes(),
   }
+}
+
+// The write that has the byte at that offset.
+fn write_with(writes: [Write], offset: NonNegative) -> Write {
+  proved require are_end_to_end(writes) and offset < end_of_writes(writes, writes.size)
+  claim writes.has(result) and result.start <= offset < result.end
+  claim every other in writes {
+    if other.start <= offset < other.end { other == result }
+  }
+
+  proof writes_are_apart(writes, writes.size)
+  writes[writes.partition_point(made => made.end <= offset)]
+}
+
+proof fn writes_are_apart(writes: [Write], count: Int) {
+  require are_end_to_end(writes) and 0 <= count <= writes.size
+  claim every j in 0..count {
+    every i in 0..j { writes[i].end <= writes[j].start }
+  }
+
+  if count > 0 { writes_are_apart(writes, count - 1) }
 }

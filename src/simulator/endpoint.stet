@@ -8,7 +8,7 @@ import ./event {
 import ./flow { Flow, Rules, TooLarge, sooner }
 
 // A write that the program made, which holds the bytes `start..end` of its stream.
-pub data Write { line: Int, start: NonNegative, end: NonNegative }
+pub data Write { line: Int, start: NonNegative, end: NonNegative } where start < end
 
 pub spec fn lines_and_sizes(writes: [Write]) -> [(Int, Int)] {
   writes.map(write => (write.line, write.end - write.start))
@@ -92,6 +92,7 @@ spec fn is_receivers_change(events: [Event], before: Flow, after: Flow, now: Int
   after.rules == before.rules
     and explains_receiver(events, before.progress, after.progress, now)
     and after.bursts == before.bursts
+    and after.whole_write_end == before.whole_write_end
     and after.arrived() == before.arrived() + arrivals_in(events)
     and after.progress.written == before.progress.written
     and after.progress.sent == before.progress.sent

@@ -98,6 +98,15 @@ pub type Flow {
     @bursts.count(burst => burst.size < @rules.segment_size and burst.end > @progress.acked) <= 1
   }
 
+  // The end of the latest short segment tells whether any is unacknowledged.
+  claim every burst in @bursts {
+    if burst.size < @rules.segment_size { burst.end <= @short_segment_end }
+  }
+  claim @short_segment_end == 0 or any burst in @bursts {
+    burst.size < @rules.segment_size and burst.end == @short_segment_end
+  }
+  claim @whole_write_end <= @progress.written
+
 internal spec fn Flow.arrived(self) -> [Burst] { @bursts[..@bursts_arrived] }
 
 pub fn Flow.new(rules: Rules) -> Flow { Flow { rules } }

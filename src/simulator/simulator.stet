@@ -168,6 +168,7 @@ spec fn has_settings(rules: Rules, script: Script, sender: Plan, receiver: Plan)
   rules.segment_size == script.segment_size
     and rules.latency == script.latency
     and rules.nagle == sender.nagle
+    and rules.tail == sender.tail
     and rules.ack_delay == receiver.ack_delay
 }
 
@@ -191,7 +192,7 @@ spec fn goes_as_far_as_it_can(run: Run, side: Side, steps: [Step]) -> Bool {
 pub fn run(script: Script) -> Run fails TooLarge {
   claim terminates
 
-  // Each direction has its sender's `nagle` and its receiver's delay.
+  // Each direction has its sender's `nagle` and `tail`, and its receiver's delay.
   claim if succeeds {
     has_settings(result.client.rules, script, script.client, script.server)
       and has_settings(result.server.rules, script, script.server, script.client)
