@@ -24,6 +24,27 @@ pub spec fn are_end_to_end(writes: [Write]) -> Bool {
   every i, write in writes { write.start == end_of_writes(writes, i) }
 }
 
+spec fn is_to_go_whole(write: Write, rules: Rules) -> Bool {
+  rules.tail is :send and write.end - write.start >= rules.segment_size
+}
+
+// `end` is that of the last write that's to go out whole, or 0 if there's none.
+spec fn ends_last_whole_write(end: Int, writes: [Write], rules: Rules) -> Bool {
+  (every write in writes {
+    if is_to_go_whole(write, rules) { write.end <= end }
+  }) and (end == 0 or any write in writes { is_to_go_whole(write, rules) and write.end == end })
+}
+
+// A write that's to go out whole has all gone, unless a short segment is unacknowledged.
+spec fn has_sent_whole_writes(flow: Flow, writes: [Write]) -> Bool {
+  (every write in writes {
+    if is_to_go_whole(write, flow.rules) { write.end <= flow.progress.sent }
+  })
+    or any burst in flow.bursts {
+      burst.size < flow.rules.segment_size and burst.end > flow.progress.acked
+    }
+}
+
 // How far a program got through its steps.
 pub type Outcome = finished(at: NonNegative) | still_reading(line: Int, missing_bytes: Int)
 
@@ -63,6 +84,7 @@ internal spec fn Endpoint.agrees_with_flows(self, incoming: Flow) -> Bool {
   are_end_to_end(@writes)
     and end_of_writes(@writes, @writes.size) == @outgoing.progress.written
     and @outgoing.progress.written == bytes_to_write(@steps[..@steps_done])
+    and ends_last_whole_write(@outgoing.whole_write_end, @writes, @outgoing.rules)
     and @bytes_read <= incoming.progress.delivered
 }
 
@@ -131,6 +153,9 @@ internal fn Endpoint.act(edit self, edit incoming: Flow, now: NonNegative) -> Li
   }
 
   claim if succeeds and (old self).agrees_with_flows(old incoming) { @agrees_with_flows(incoming) }
+  claim if succeeds and (old self).agrees_with_flows(old incoming) {
+    has_sent_whole_writes(@outgoing, @writes)
+  }
 
   var events = List<Event>()
   while @outgoing.take_ack(now) {

@@ -133,6 +133,12 @@ internal fn Flow.sendable_bytes(self) -> Int {
 
 // Sends all the full segments that are held, or else a short one if it may go.
 pub fn Flow.send(edit self, now: NonNegative) -> Burst? {
+  // Small writes are still held back. The only short segment that may leave while earlier data is
+  // unacknowledged is one that ends a write which goes out whole.
+  claim if result is some(burst) and @rules.nagle and burst.size < @rules.segment_size {
+    burst.start == @progress.acked or burst.end == @whole_write_end
+  }
+
   bytes = @sendable_bytes()
   if bytes == 0 { return none }
   size = min(bytes, @rules.segment_size)
