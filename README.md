@@ -147,8 +147,8 @@ recorded run, its stalls, which rows are drawn and marked, and a comparison's fi
 hold whenever the simulation succeeds. For a fixed run, "the script" is the edited one.
 
 Of the run:
-- Each direction has the script's segment size and latency, its sender's `nagle` and its receiver's
-  `ack-delay`.
+- Each direction has the script's segment size and latency, its sender's `nagle` and `tail`, and its
+  receiver's `ack-delay`.
 - The recorded writes are the script's, with their lines and sizes, in order. A side stops early
   only at a `read` that needs more than its peer wrote, and that line and shortfall are right.
 - The recorded sends cover the written bytes with no gap and no repeat, and the peer's recorded
@@ -157,15 +157,20 @@ Of the run:
   say. An acknowledgment is sent or received just when an event says so, and its delay is counted
   from the latest arrival.
 - With `nagle on`, no millisecond ends with two short segments that a sender has sent and that
-  aren't acknowledged.
+  aren't acknowledged, whatever its `tail`.
+- With `nagle on`, a short segment leaves while earlier data is unacknowledged only under
+  `tail send`, and only if it ends a write of a segment or more.
+- With `tail send`, no millisecond ends with part of such a write held, unless a short segment is
+  unacknowledged.
 
 Of the stalls:
 - In every millisecond of a stall, one end holds bytes that it may not send, all that it did send
   has arrived, the other holds an acknowledgment whose delay hasn't run out, and neither sends
-  anything. No such millisecond is missed.
+  anything. With `tail send`, the first of those bytes is from a small write. No such millisecond is
+  missed.
 - Stalls never overlap, and add up to no more than the length of the run.
-- Every stall has a cause, and never blames a socket that has `nagle off`. A sender that's stuck at
-  any time during the stall has exactly one.
+- Every stall has a cause, and never blames a socket that has `nagle off`, or the tail of one that
+  has `tail send`. A sender that's stuck at any time during the stall has exactly one.
 - As of the stall's last millisecond, a cause's sender is stuck and holds the amount that's given.
   Its line is the write with the first held byte, and it's called a small write just if that write
   is shorter than a segment.
@@ -200,6 +205,8 @@ millisecond at a time. That covers:
 - reading a script's text into its settings, steps and line numbers;
 - the timing: how long segments, acknowledgments and waits take, when a read ends, and which
   arrivals and sends cause an acknowledgment;
+- that a tail which waits under `tail send` never waits for an acknowledgment that's held, and which
+  small writes go with it;
 - that a run succeeds, and ends when it should;
 - the whole text of every row: what each end holds, the wire, the mark and the events;
 - every figure and cause in the summary, and which advice it gives;
