@@ -144,11 +144,16 @@ A real stack may differ in two ways:
 ## What's proved
 The proofs start from the settings and steps that were read from the script, and stop at the
 recorded run, its stalls, which rows are drawn and marked, and a comparison's figures and best. They
-hold whenever the simulation succeeds. For a fixed run, "the script" is the edited one.
+hold whenever the simulation succeeds. For a fixed run, "the script" is the edited one. A large write
+is one of a segment or more.
+
+The run's timing is only tested: how long segments, acknowledgments and waits take, and what makes a
+receiver acknowledge before its delay runs out. So the stalls and figures are proved right for the
+run that was recorded, but it isn't proved that each thing in that run happens when it should.
 
 Of the run:
-- Each direction has the script's segment size and latency, its sender's `nagle` and `tail`, and its
-  receiver's `ack-delay`.
+- Each direction is set up with the script's segment size and latency, its sender's `nagle` and
+  `tail`, and its receiver's `ack-delay`.
 - The recorded writes are the script's, with their lines and sizes, in order. A side stops early
   only at a `read` that needs more than its peer wrote, and that line and shortfall are right.
 - The recorded sends cover the written bytes with no gap and no repeat, and the peer's recorded
@@ -156,18 +161,19 @@ Of the run:
 - In every millisecond, the counts of bytes written, sent and delivered move by just what the events
   say. An acknowledgment is sent or received just when an event says so, and its delay is counted
   from the latest arrival.
-- With `nagle on`, no millisecond ends with two short segments that a sender has sent and that
-  aren't acknowledged, whatever its `tail`.
-- With `nagle on`, a short segment leaves while earlier data is unacknowledged only under
-  `tail send`, and only if it ends a write of a segment or more.
-- With `tail send`, no millisecond ends with part of such a write held, unless a short segment is
-  unacknowledged.
+- With `nagle on`, a sender never ends a millisecond with two short segments unacknowledged, even
+  with `tail send`.
+- With `nagle on`, a short segment waits until all earlier data is acknowledged. The only exception
+  is a large write's tail under `tail send`.
+- With `tail send`, part of a large write is left held only while one of the sender's short segments
+  is unacknowledged.
 
 Of the stalls:
 - In every millisecond of a stall, one end holds bytes that it may not send, all that it did send
   has arrived, the other holds an acknowledgment whose delay hasn't run out, and neither sends
-  anything. With `tail send`, the first of those bytes is from a small write. No such millisecond is
-  missed.
+  anything.
+- Every such millisecond is in a stall, unless the first held byte is from a large write under
+  `tail send`. It's only tested that this exception hides no real stall.
 - Stalls never overlap, and add up to no more than the length of the run.
 - Every stall has a cause, and never blames a socket that has `nagle off`, or the tail of one that
   has `tail send`. A sender that's stuck at any time during the stall has exactly one.
@@ -203,8 +209,7 @@ proved that one always does. Arithmetic and indexes that aren't proved safe are 
 Generated scripts are compared with a plain model that moves numbered bytes one segment and one
 millisecond at a time. That covers:
 - reading a script's text into its settings, steps and line numbers;
-- the timing: how long segments, acknowledgments and waits take, when a read ends, and which
-  arrivals and sends cause an acknowledgment;
+- the run's timing, including when a read ends;
 - that a tail which waits under `tail send` never waits for an acknowledgment that's held, and which
   small writes go with it;
 - that a run succeeds, and ends when it should;
