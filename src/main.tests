@@ -572,3 +572,104 @@ test "a small write that fills a segment stalls until it's joined" with scenario
     """
   expect_output("--compare", text, stdout)
 }
+
+test "the stuck side's own acknowledgment doesn't split its stall" with scenarios {
+  text = """
+    client ack-delay 40
+    client write 100
+    client write 50
+    server write 10
+    server read 150
+    """
+  stdout = """
+    fix              stalls  stalled    done   saves  segments
+    none                  1   200 ms  203 ms    0 ms         3
+    client-join           0     0 ms    1 ms  202 ms         2
+    client-nodelay        0     0 ms    1 ms  202 ms         3
+    server-nodelay        1   200 ms  203 ms    0 ms         3
+    client-quickack       1   200 ms  203 ms    0 ms         3
+    server-quickack       0     0 ms    3 ms  200 ms         3
+
+    Best: client-join
+
+    """
+  expect_output("--compare", text, stdout)
+}
+
+test "acknowledging the other side's stream doesn't hide a stall" with scenarios {
+  text = """
+    segment 10
+    latency 3
+    ack-delay 2
+    server write 20
+    server wait 1
+    server write 20
+    client write 4
+    client write 4
+    server read 8
+    """
+  stdout = """
+    A row shows what each end holds, and what's on the wire, after one millisecond.
+    => is data, and -> is an acknowledgment (ack). Search for STALL to find stalls.
+
+    ms  client |wire | server  what happens
+     0     4 B |<= =>|         client writes 4 B (line 7), sends 4 B, writes 4 B (line 8); server writes 20 B (line 4), sends 2 x 10 B
+     1     4 B |<= =>|         server writes 20 B (line 6), sends 2 x 10 B
+     2     4 B |<= =>|
+     3     4 B |<= ->| ack     # STALL 1, 2 ms: client holds a small write (line 8); client gets 2 x 10 B, acks (2nd segment); server gets 4 B
+     4     4 B |   ->| ack     # stall 1, 2 of 2 ms; client gets 2 x 10 B, acks (2nd segment)
+     5     4 B |<- ->|         server acks (timer)
+     6     4 B |<- ->|         server gets ack
+     7     4 B |<-   |         server gets ack
+     8         |   =>|         client gets ack, sends 4 B
+     9         |   =>|
+    10         |   =>|
+    11         |     | ack     server gets 4 B, reads 8 B (line 9)
+    12         |     | ack
+    13         |<-   |         server acks (timer)
+    14         |<-   |
+    15         |<-   |
+    16         |     |         client gets ack
+
+    SUMMARY
+    The client wrote 8 B (8 B delivered), and finished at 0 ms.
+    The server wrote 40 B (40 B delivered), and finished at 11 ms.
+    1 stall took 2 ms of the run's 17 ms (11.8%).
+
+    stall  from ms  length  held  cause
+        1        3    2 ms   4 B  client holds a small write (line 8)
+
+    A small write is held until the data before it is acknowledged. Send each
+    message in one write, or turn nagle off for the sender (TCP_NODELAY).
+
+    """
+  expect_output("", text, stdout)
+}
+
+test "the best isn't a fix that only hides a stall" with scenarios {
+  stream = "server write 1460\nserver wait 1\n".repeat(50)
+  exchange = """
+    client write 100
+    client write 50
+    server read 150
+    server wait 100
+    server write 100
+    server write 50
+    """
+  text = "latency 50\nack-delay 40\n{stream}{exchange}"
+  stdout = """
+    fix                      stalls  stalled    done   saves  segments
+    none                          2    80 ms  480 ms    0 ms        54
+    client-join                   1    40 ms  340 ms  140 ms        53
+    server-join                   1    40 ms  340 ms  140 ms        53
+    client-nodelay                1    40 ms  340 ms  140 ms        54
+    server-nodelay                1    40 ms  340 ms  140 ms        54
+    client-quickack               1    40 ms  440 ms   40 ms        54
+    server-quickack               1    40 ms  440 ms   40 ms        54
+    client-join,server-join       0     0 ms  200 ms  280 ms        52
+
+    Best: client-join,server-join
+
+    """
+  expect_output("--compare", text, stdout)
+}
