@@ -99,16 +99,27 @@ test "the stalls are the model's stalled milliseconds" (scenario: Scenario) {
   }
 }
 
+test "no data is sent in a stall" (scenario: Scenario) {
+  history = scenario.play()
+  for stall in find_stalls(simulator.run(parse(scenario.script_text()))) {
+    for hosts in history[stall.start..stall.end] {
+      expect hosts.all(host => host.sent_now.all(size => size == 0))
+    }
+  }
+}
+
 test "a stall's causes are the writes that were stuck during it" (scenario: Scenario) {
   text = scenario.script_text()
   history = scenario.play()
   index = each(0, 1)
   for stall in find_stalls(simulator.run(parse(text))) {
     cause = stall.causes.first_where(one => one.sender.name == model.names[index])
-    expect (cause is not none)
-      == history[stall.start..stall.end].any(hosts => hosts[index].is_stuck_on(hosts[1 - index]))
-    if cause is some(found) {
-      held = history[stall.end - 1][index].buffer
+    last_stuck = history[stall.start..stall.end].last_where(
+      hosts => hosts[index].is_stuck_on(hosts[1 - index])
+    )
+    expect (cause is none) == (last_stuck is none)
+    if cause is some(found) and last_stuck is some(hosts) {
+      held = hosts[index].buffer
       start = bytes_written(text.lines()[..found.line - 1], found.sender)
       end = bytes_written(text.lines()[..found.line], found.sender)
       expect start <= held[0] < end
@@ -198,4 +209,13 @@ test "a comparison has the model's rows and best" (generated: Scenario) {
   side = each("", "client", "server")
   found = comparison.compare(parse(scenario.script_text()), Side.from_name(side))
   expect (found.rows.map(as_row), as_row(found.best)) == model_comparison.compare(scenario, side)
+}
+
+test "running the best leaves no side stuck" (generated: Scenario) {
+  scenario = model_comparison.finishing(generated)
+  side = Side.from_name(each("", "client", "server"))
+  best = comparison.compare(parse(scenario.script_text()), side).best
+  for [client, server] in scenario.play(as_row(best).fixes) {
+    expect not client.is_stuck_on(server) and not server.is_stuck_on(client)
+  }
 }

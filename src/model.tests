@@ -229,6 +229,5 @@ pub fn Host.is_stuck_on(self, receiver: Host) -> Bool {
 
 pub fn is_stalled(hosts: [Host; 2]) -> Bool {
   [client, server] = hosts
-  hosts.all(host => host.sent_now.is_empty())
-    and (client.is_stuck_on(server) or server.is_stuck_on(client))
+  client.is_stuck_on(server) or server.is_stuck_on(client)
 }

@@ -15,17 +15,20 @@ fn stalls_in(history: [[Host; 2]]) -> List<Stall> {
   stalls
 }
 
-// The positions of the hosts that were stuck at any time during the stall.
-fn stuck_senders(history: [[Host; 2]], stall: Stall) -> List<Int> {
-  [0, 1].filter(index => {
-    history[stall.start..stall.end].any(hosts => hosts[index].is_stuck_on(hosts[1 - index]))
-  })
+// The milliseconds of the stall in which that host was stuck.
+fn stuck_times(history: [[Host; 2]], stall: Stall, index: Int) -> List<Int> {
+  var times = List<Int>()
+  for now in stall.start..stall.end {
+    if history[now][index].is_stuck_on(history[now][1 - index]) { times.push(now) }
+  }
+
+  times
 }
 
 fn causes(history: [[Host; 2]], stall: Stall) -> Text {
-  stuck_senders(history, stall)
-    .map(index => {
-      host = history[stall.end - 1][index]
+  [0, 1]
+    .filter_map(index => {
+      host = history[try stuck_times(history, stall, index).last()][index]
       line = host.line_of_byte[host.buffer[0]]
       held = if host.small_lines.has(line) { "a small write" } else { "the tail of a write" }
       "{names[index]} holds {held} (line {line})"
@@ -119,8 +122,11 @@ pub fn summary(scenario: Scenario, history: [[Host; 2]]) -> List<Text> {
   lines.push(total_line(history))
   for index, stall in stalls_in(history) {
     if index == 0 { lines.push("stall from ms length held cause") }
-    held = stuck_senders(history, stall)
-      .map(sender => "{history[stall.end - 1][sender].buffer.size} B")
+    held = [0, 1]
+      .filter_map(sender => {
+        last_stuck = try stuck_times(history, stall, sender).last()
+        "{history[last_stuck][sender].buffer.size} B"
+      })
       .join(", ")
     length = stall.end - stall.start
     lines.push("{index + 1} {stall.start} {length} ms {held} {causes(history, stall)}")

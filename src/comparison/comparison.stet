@@ -1,6 +1,7 @@
 // Tries the fixes on a script, and finds the smallest set of them that leaves no stall.
 pub module
 
+import detector { is_mutual_wait }
 import script { Script, Side }
 import simulator { EndlessRead }
 import script/fix { Fix, JoinTooLarge }
@@ -43,6 +44,12 @@ pub fn compare(script: Script, side: Side? = none) -> Comparison
       and result.best.figures.stalls == 0
       and result.best.fixes.size <= 2
       and every fix in result.best.fixes { offered.has(fix) }
+  }
+
+  // Running the best leaves no side stuck.
+  claim if succeeds {
+    run = simulator.run(fix.apply(script, result.best.fixes))
+    every frame in run.frames { not is_mutual_wait(run, frame) }
   }
 
   // No smaller set leaves no stall, and none of the same size does better.

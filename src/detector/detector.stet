@@ -48,12 +48,17 @@ spec fn is_waiting(run: Run, frame: Frame, sender: Side) -> Bool {
     and not holds_whole_write(run.account(sender), frame.activity(sender).progress.sent)
 }
 
+// Either side is stuck, whatever other acknowledgments are sent.
+pub spec fn is_mutual_wait(run: Run, frame: Frame) -> Bool {
+  is_waiting(run, frame, :client) or is_waiting(run, frame, :server)
+}
+
 spec fn is_silent(frame: Frame) -> Bool {
   every event in frame.client.events + frame.server.events { event is not :sent(_) | :sent_ack(_) }
 }
 
-spec fn is_mutual_wait(run: Run, frame: Frame) -> Bool {
-  is_silent(frame) and (is_waiting(run, frame, :client) or is_waiting(run, frame, :server))
+spec fn sends_data(frame: Frame) -> Bool {
+  any event in frame.client.events + frame.server.events { event is :sent(_) }
 }
 
 // In this frame the cause's sender is stuck and holds that many bytes, the first of which is from
@@ -82,10 +87,12 @@ spec fn blames_all_who_wait(run: Run, frame: Frame, causes: [Cause]) -> Bool {
 pub fn find_stalls(run: Run) -> List<Stall> {
   claim never panics
 
-  // Every millisecond of a stall is a mutual wait.
+  // Every millisecond of a stall is a mutual wait, and no data is sent in it.
   claim every stall in result {
     every frame in run.frames {
-      if frame.start < stall.end and stall.start < frame.end { is_mutual_wait(run, frame) }
+      if frame.start < stall.end and stall.start < frame.end {
+        is_mutual_wait(run, frame) and not sends_data(frame)
+      }
     }
   }
 
@@ -113,10 +120,16 @@ pub fn find_stalls(run: Run) -> List<Stall> {
     }
   }
 
-  // Each cause is true as of the stall's last millisecond.
+  // Each cause is true as of the last millisecond of the stall in which its sender is stuck.
   claim every stall in result {
-    any frame in run.frames {
-      frame.end == stall.end and every cause in stall.causes { is_true_of(run, frame, cause) }
+    every cause in stall.causes {
+      any frame in run.frames {
+        stall.start < frame.end <= stall.end
+          and is_true_of(run, frame, cause)
+          and every later in run.frames {
+            if frame.end <= later.start < stall.end { not is_waiting(run, later, cause.sender) }
+          }
+      }
     }
   }
 
