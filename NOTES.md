@@ -8,16 +8,17 @@
 
 ## Rules that must always hold
 1. Every byte that either side writes is delivered exactly once and in order.
-2. A stall is reported only while both ends hold data or an acknowledgment, and neither is allowed
-   to send.
-3. No stall is missed: if one end holds a tail, the other holds the acknowledgment that it waits
-   for, and nothing is sent, that millisecond is in a stall.
+2. A millisecond is in a stall exactly when a side is stuck in it. A side is stuck if, at the end of
+   the millisecond, it holds bytes, and the other has its last segment and holds the acknowledgment
+   that they wait for. Other acknowledgments don't matter, and a tail under `tail send` is never
+   stuck.
+3. In a stall, neither end may send what it holds, and no data is sent.
 4. While small writes are held back, a sender never has more than one unacknowledged short segment
    in flight. That holds with `tail send` too.
 5. Stalls never overlap, and add up to no more than the length of the run.
 6. The timeline has one row for each millisecond, and marks just the rows that are in a stall.
-7. Running what `--compare` names as best shows no stall, and no smaller set of the listed fixes
-   does that.
+7. Running what `--compare` names as best leaves no side stuck, and no smaller set of the listed
+   fixes does that.
 8. Each row of the comparison has the figures of the timeline that its fixes give.
 9. A fix never changes how many bytes a side writes between its reads and waits, and rules 1 to 6
    hold for a fixed run.
@@ -32,8 +33,6 @@
 - A second segment of any size draws an acknowledgment.
 - If both directions are stuck at once, that's one stall with two causes. Both are named from its
   first row, even if one of those writes is made much later.
-- A millisecond in which an end sends any acknowledgment isn't stalled, even if a tail stays stuck.
-  The stall then starts one later, or is split.
 - A run lasts until its last acknowledgment arrives, which may be well after both sides finish. The
   summary's percentage is of that length.
 - Within a millisecond, an end takes what has arrived, sends what that releases, takes its steps,
@@ -48,9 +47,9 @@
   `client nagle off`.
 - If both sides wait for bytes that never come, the error names the client's read, and the summary
   has both.
-- A cause names the write with the first held byte. The summary's `held` is the amount at the
-  stall's end, and includes later writes that queued behind it. A write that's shorter than a
-  segment is "a small write" even if part of it has gone, so only a larger one has a "tail".
+- A cause names the write with the first held byte. The summary's `held` is the amount in the
+  cause's last millisecond, and includes later writes that queued behind it. A write that's shorter
+  than a segment is "a small write" even if part of it has gone, so only a larger one has a "tail".
 - A number, a side's total bytes, the run's length, a joined write and a comparison's count of
   segments each have to fit in 63 bits, or the program exits with 2. There's no other limit.
 - `--compare` tries the script as written first, so a read that never ends is reported before any

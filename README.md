@@ -130,8 +130,9 @@ acknowledged, unless it's a tail under `tail send`. A receiver acknowledges ever
 whenever it sends data of its own, and otherwise when its delay runs out. Nothing is lost or
 reordered, and there's no limit on bandwidth or window size.
 
-A millisecond is stalled if a sender holds bytes, the receiver has its last segment and holds the
-acknowledgment that they wait for, and neither end sends anything. The time that the segment and the
+A side is stuck in a millisecond if, at its end, it holds bytes, and the other has its last segment
+and holds the acknowledgment that they wait for. Other acknowledgments don't matter. A stall is an
+unbroken run of milliseconds in which either side is stuck, so the time that the segment and the
 acknowledgment spend on the wire isn't counted.
 
 A real stack may differ in two ways:

@@ -185,10 +185,10 @@ test "the timeline has a row for each millisecond, marked if it's stalled" (scen
   }
 }
 
-test "no stall outlasts the acknowledgment delay that it waits on" (scenario: Scenario) {
+test "no stall outlasts the acknowledgment delays that it waits on" (scenario: Scenario) {
   script = parse(scenario.script_text())
   for stall in find_stalls(simulator.run(script)) {
-    expect stall.causes.any(cause => stall.length() <= script.plan(cause.sender.peer()).ack_delay)
+    expect stall.length() <= stall.causes.sum(cause => script.plan(cause.sender.peer()).ack_delay)
   }
 }
 

@@ -283,12 +283,12 @@ test "a comparison lists each fix that changes the script, and names the best" w
 test "a pair that's best gets a last row" with scenarios {
   stdout = """
     fix                         stalls  stalled    done   saves  segments
-    none                             2   399 ms  430 ms    0 ms         6
-    client-join                      1   199 ms  220 ms  210 ms         5
-    client-nodelay                   1   199 ms  220 ms  210 ms         6
+    none                             2   400 ms  430 ms    0 ms         6
+    client-join                      1   200 ms  220 ms  210 ms         5
+    client-nodelay                   1   200 ms  220 ms  210 ms         6
     server-nodelay                   1   200 ms  220 ms  210 ms         6
     client-quickack                  1   200 ms  230 ms  200 ms         6
-    server-quickack                  1   199 ms  230 ms  200 ms         6
+    server-quickack                  1   200 ms  230 ms  200 ms         6
     client-join,server-nodelay       0     0 ms   10 ms  420 ms         5
 
     Best: client-join,server-nodelay
@@ -300,9 +300,9 @@ test "a pair that's best gets a last row" with scenarios {
 test "one side's fixes can end both sides' stalls" with scenarios {
   stdout = """
     fix                          stalls  stalled    done   saves  segments
-    none                              2   399 ms  430 ms    0 ms         6
-    client-join                       1   199 ms  220 ms  210 ms         5
-    client-nodelay                    1   199 ms  220 ms  210 ms         6
+    none                              2   400 ms  430 ms    0 ms         6
+    client-join                       1   200 ms  220 ms  210 ms         5
+    client-nodelay                    1   200 ms  220 ms  210 ms         6
     client-quickack                   1   200 ms  230 ms  200 ms         6
     client-join,client-quickack       0     0 ms   20 ms  410 ms         5
 
@@ -448,9 +448,9 @@ test "with tail send, a small write still stalls" with scenarios {
 
     ms  client |wire | server  what happens
      0     3 B |   =>|         client writes 25 B (line 4), sends 2 x 10 B, sends 5 B, writes 3 B (line 5)
-     1     3 B |<-   | ack     server gets 2 x 10 B, acks (2nd segment), gets 5 B
-     2     3 B |     | ack     # STALL 1, 2 ms: client holds a small write (line 5); client gets ack
-     3     3 B |     | ack     # stall 1, 2 of 2 ms
+     1     3 B |<-   | ack     # STALL 1, 3 ms: client holds a small write (line 5); server gets 2 x 10 B, acks (2nd segment), gets 5 B
+     2     3 B |     | ack     # stall 1, 2 of 3 ms; client gets ack
+     3     3 B |     | ack     # stall 1, 3 of 3 ms
      4     3 B |<-   |         server acks (timer)
      5         |   =>|         client gets ack, sends 3 B
      6         |     | ack     server gets 3 B, reads 28 B (line 6)
@@ -462,10 +462,10 @@ test "with tail send, a small write still stalls" with scenarios {
     SUMMARY
     The client wrote 28 B (28 B delivered), and finished at 0 ms.
     The server wrote 0 B (0 B delivered), and finished at 6 ms.
-    1 stall took 2 ms of the run's 11 ms (18.2%).
+    1 stall took 3 ms of the run's 11 ms (27.3%).
 
     stall  from ms  length  held  cause
-        1        2    2 ms   3 B  client holds a small write (line 5)
+        1        1    3 ms   3 B  client holds a small write (line 5)
 
     A small write is held until the data before it is acknowledged. Send each
     message in one write, or turn nagle off for the sender (TCP_NODELAY).
@@ -511,11 +511,11 @@ test "a comparison keeps each side's own tail setting" with scenarios {
     """
   stdout = """
     fix              stalls  stalled    done   saves  segments
-    none                  1   199 ms  220 ms    0 ms         6
-    client-nodelay        1   199 ms  220 ms    0 ms         6
+    none                  1   200 ms  220 ms    0 ms         6
+    client-nodelay        1   200 ms  220 ms    0 ms         6
     server-nodelay        0     0 ms   10 ms  210 ms         6
     client-quickack       0     0 ms   20 ms  200 ms         6
-    server-quickack       1   199 ms  220 ms    0 ms         6
+    server-quickack       1   200 ms  220 ms    0 ms         6
 
     Best: server-nodelay
 
@@ -560,11 +560,11 @@ test "a small write that fills a segment stalls until it's joined" with scenario
     """
   stdout = """
     fix              stalls  stalled    done   saves  segments
-    none                  1   199 ms  215 ms    0 ms         4
+    none                  1   200 ms  215 ms    0 ms         4
     client-join           0     0 ms    5 ms  210 ms         4
     client-nodelay        0     0 ms    5 ms  210 ms         4
-    server-nodelay        1   199 ms  215 ms    0 ms         4
-    client-quickack       1   199 ms  215 ms    0 ms         4
+    server-nodelay        1   200 ms  215 ms    0 ms         4
+    client-quickack       1   200 ms  215 ms    0 ms         4
     server-quickack       0     0 ms   15 ms  200 ms         4
 
     Best: client-join

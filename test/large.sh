@@ -41,7 +41,7 @@ expect_equal "$(tail -n 1 out)" 'Best: client-join'
 printf 'segment 2\nclient write 9223372036854775807\nserver wait 9223372036854775806\n' > script
 "$PROGRAM" --compare script > out
 expect_equal "$(grep '^none' out | tr -s ' ')" \
-  'none 1 199 ms 9223372036854775806 ms 0 ms 4611686018427387904'
+  'none 1 200 ms 9223372036854775806 ms 0 ms 4611686018427387904'
 { echo 'tail send'; cat script; } | "$PROGRAM" --compare - > out
 expect_equal "$(grep '^none' out | tr -s ' ')" \
   'none 0 0 ms 9223372036854775806 ms 0 ms 4611686018427387904'

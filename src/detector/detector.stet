@@ -2,7 +2,7 @@
 pub module
 
 import script { NonNegative, Side }
-import simulator { Account, Activity, Frame, Run, follows, nothing_may_go }
+import simulator { Account, Frame, Run, nothing_may_go }
 import simulator/endpoint { Write, are_end_to_end, end_of_writes }
 import simulator/flow { Progress, Rules }
 
@@ -10,11 +10,11 @@ pub type Pattern =
   | small_write    // it's shorter than a segment, though its start may have filled an earlier one
   | leftover_tail  // it's a segment or more, and what didn't fit in full segments is held
 
-// `line` is that of the write with the first held byte. `held_bytes` is as of the stall's end, and
-// includes any later writes that queued behind that one.
+// `line` is that of the write with the first held byte. `held_bytes` is as of the last millisecond
+// in which the sender is stuck, and includes any later writes that queued behind that one.
 pub data Cause { sender: Side, pattern: Pattern, line: Int, held_bytes: Int }
 
-// The milliseconds `start..end`. There are two causes if both directions were stuck.
+// The milliseconds `start..end`. Each side that's stuck in any of them has a cause.
 pub data Stall { start: NonNegative, end: NonNegative, causes: List<Cause> } where start < end
 
 pub fn Stall.length(self) -> Int { @end - @start }
@@ -51,10 +51,6 @@ spec fn is_waiting(run: Run, frame: Frame, sender: Side) -> Bool {
 // Either side is stuck, whatever other acknowledgments are sent.
 pub spec fn is_mutual_wait(run: Run, frame: Frame) -> Bool {
   is_waiting(run, frame, :client) or is_waiting(run, frame, :server)
-}
-
-spec fn is_silent(frame: Frame) -> Bool {
-  every event in frame.client.events + frame.server.events { event is not :sent(_) | :sent_ack(_) }
 }
 
 spec fn sends_data(frame: Frame) -> Bool {
@@ -154,43 +150,26 @@ pub fn find_stalls(run: Run) -> List<Stall> {
       }
     }
 
-    invariant if stalls.last() is some(last) and last.end == run.frames[at - 1].end {
-      every cause in last.causes { is_waiting(run, run.frames[at - 1], cause.sender) }
-    }
-
     if not is_stalled(run, frame) { continue }
 
-    // A direction stays stuck until something is sent, so a stall's last frame has all its causes.
-    causes = causes_in(run, frame)
-    var start = frame.start
+    var start = frame.start, earlier_causes = List<Cause>()
     if stalls.last() is some(last) and last.end == frame.start {
-      proof stays_stuck(run, at, :client)
-      proof stays_stuck(run, at, :server)
       start = last.start
+      earlier_causes = last.causes
       stalls.pop()
     }
 
-    stalls.push(Stall { start, end: frame.end, causes })
+    stalls.push(Stall { start, end: frame.end, causes: causes_in(run, frame, earlier_causes) })
   }
 
   stalls
-}
-
-proof fn stays_stuck(run: Run, at: Int, sender: Side) {
-  require 1 <= at < run.frames.size
-  require is_silent(run.frames[at])
-  claim if is_waiting(run, run.frames[at - 1], sender) { is_waiting(run, run.frames[at], sender) }
-
-  prove follows(run.frames[at - 1].activity(sender).progress, run.frames[at], sender)
 }
 
 fn is_stalled(run: Run, frame: Frame) -> Bool {
   proved require run.frames.has(frame)
   claim result == is_mutual_wait(run, frame)
 
-  (is_stuck(run, frame, :client) or is_stuck(run, frame, :server))
-    and not has_sends(frame.client)
-    and not has_sends(frame.server)
+  is_stuck(run, frame, :client) or is_stuck(run, frame, :server)
 }
 
 // An end never holds what it may send, so it's enough to look at what's held.
@@ -211,27 +190,26 @@ fn is_stuck(run: Run, frame: Frame, sender: Side) -> Bool {
   not account.rules.sends_whole(write.end - write.start)
 }
 
-fn has_sends(activity: Activity) -> Bool {
-  activity.events.any(event => event is :sent(_) | :sent_ack(_))
-}
-
-fn causes_in(run: Run, frame: Frame) -> List<Cause> {
+// A stall's causes as of this frame, given those of its earlier frames.
+fn causes_in(run: Run, frame: Frame, earlier: [Cause]) -> List<Cause> {
   proved require run.frames.has(frame)
-  claim every cause in result { is_true_of(run, frame, cause) }
   claim blames_all_who_wait(run, frame, result)
 
   var causes = List<Cause>()
-  if cause_of(run, frame, :client) is some(cause) { causes.push(cause) }
-  if cause_of(run, frame, :server) is some(cause) { causes.push(cause) }
+  if cause_of(run, frame, :client, earlier) is some(cause) { causes.push(cause) }
+  if cause_of(run, frame, :server, earlier) is some(cause) { causes.push(cause) }
   causes
 }
 
-fn cause_of(run: Run, frame: Frame, sender: Side) -> Cause? {
+// A sender that's no longer stuck keeps its cause, since the other may carry the stall on.
+fn cause_of(run: Run, frame: Frame, sender: Side, earlier: [Cause]) -> Cause? {
   proved require run.frames.has(frame)
-  claim (result is not none) == is_waiting(run, frame, sender)
-  claim if result is some(cause) { cause.sender == sender and is_true_of(run, frame, cause) }
+  claim if is_waiting(run, frame, sender) {
+    result is some(cause) and cause.sender == sender and is_true_of(run, frame, cause)
+  }
 
-  if not is_stuck(run, frame, sender) { return none }
+  so_far = earlier.first_where(cause => cause.sender == sender)
+  if not is_stuck(run, frame, sender) { return so_far }
   account = run.account(sender)
   progress = frame.activity(sender).progress
   write = write_with(account.writes, progress.sent)

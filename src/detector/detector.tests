@@ -13,12 +13,8 @@ test "a second small write stalls from the first one's arrival until the timer" 
 
 test "a large write's tail stalls after an odd number of segments" {
   cause = Cause { sender: :server, pattern: :leftover_tail, line: 2, held_bytes: 20 }
-  expect stalls_of(["segment 100", "server write 120"])
+  expect stalls_of(["segment 100", "server write {each(120, 320)}"])
     == [Stall { start: 1, end: 201, causes: [cause] }]
-
-  // Here the receiver spends millisecond 1 acknowledging the first two segments.
-  expect stalls_of(["segment 100", "server write 320"])
-    == [Stall { start: 2, end: 201, causes: [cause] }]
   expect stalls_of(["segment 100", "server write {each(100, 220, 300, 420)}"]) == []
 }
 
@@ -45,9 +41,23 @@ test "both directions stuck at once are one stall" {
   expect stalls_of(lines) == [Stall { start: 1, end: 201, causes }]
 }
 
-test "a millisecond in which the stuck sender sends an acknowledgment isn't stalled" {
+test "a millisecond in which the stuck sender sends an acknowledgment is still stalled" {
   lines = ["client ack-delay 40", "client write 1", "client write 2", "server write 3"]
-  expect stalls_of(lines).map(stall => (stall.start, stall.end)) == [(1, 41), (42, 201)]
+  expect stalls_of(lines).map(stall => (stall.start, stall.end)) == [(1, 201)]
+}
+
+test "a side that's freed first keeps its cause, with what it held then" {
+  lines = [
+    "client ack-delay 40",
+    "client write 1",
+    "client write 2",
+    "server write 3",
+    "server write 4",
+    "server wait 41",
+    "server write 5",
+  ]
+  causes: List<Cause> = [small_write(:client, 3, 2), small_write(:server, 5, 4)]
+  expect stalls_of(lines) == [Stall { start: 1, end: 42, causes }]
 }
 
 test "with tail send, a tail that waits for an acknowledgment on the wire isn't a stall" {

@@ -44,9 +44,9 @@ test "both ends stuck on the tails of large writes" {
   expect rows[..5].join("\n") == """
     ms     client |wire | server     what happens
      0        5 B |<= =>| 2 B        client writes 35 B (line 3), sends 3 x 10 B; server writes 12 B (line 4), sends 10 B
-     1  5 B + ack |<-   | 2 B + ack  client gets 10 B; server gets 3 x 10 B, acks (2nd segment)
-     2  5 B + ack |     | 2 B + ack  # STALL 1, 2 ms: client holds the tail of a write (line 3), and server holds the tail of a write (line 4); client gets ack
-     3  5 B + ack |     | 2 B + ack  # stall 1, 2 of 2 ms
+     1  5 B + ack |<-   | 2 B + ack  # STALL 1, 3 ms: client holds the tail of a write (line 3), and server holds the tail of a write (line 4); client gets 10 B; server gets 3 x 10 B, acks (2nd segment)
+     2  5 B + ack |     | 2 B + ack  # stall 1, 2 of 3 ms; client gets ack
+     3  5 B + ack |     | 2 B + ack  # stall 1, 3 of 3 ms
     """
 }
 
