@@ -1,6 +1,6 @@
 // These tests give the same generated script to the program's layers and to the plain model.
 import comparison
-import detector { find_stalls }
+import detector { Stall, find_stalls }
 import script { Side, parse }
 import simulator { Activity }
 import timeline
@@ -138,6 +138,34 @@ fn lines_drawn(scenario: Scenario) -> List<Text> {
   var lines = List<Text>()
   timeline.draw(run, find_stalls(run), line => lines.push(line))
   lines
+}
+
+// The milliseconds that a cause gives in its text, or else those of its stall.
+fn time_given(cause_text: Str, stall: Stall) -> (Int, Int) {
+  [.., "for", length, "ms", "from", from, "ms"] =
+    cause_text.words().list() else return (stall.start, stall.end)
+  start = from.to_int() else panic("a cause's start isn't a number")
+  (start, start + (length.to_int() else panic("a cause's length isn't a number")))
+}
+
+test "a cause is true for exactly the time that its row gives" (scenario: Scenario) {
+  history = scenario.play()
+  rows = lines_drawn(scenario).filter(line => line.has('|'))[1..]
+  for stall in find_stalls(simulator.run(parse(scenario.script_text()))) {
+    (mark, _) = rows[stall.start].cut(';')
+    (_, some(causes)) = mark.cut(':') else panic("a stall's first row has no causes")
+    for cause in causes.split_text(", and ") {
+      index = if cause.contains("client") { 0 } else { 1 }
+      (start, end) = time_given(cause, stall)
+      expect stall.start <= start < end <= stall.end
+      for now in stall.start..stall.end {
+        host = history[now][index]
+        is_true = host.is_stuck_on(history[now][1 - index])
+          and cause.contains("(line {host.line_of_byte[host.buffer[0]]})")
+        expect is_true == (start <= now < end)
+      }
+    }
+  }
 }
 
 fn expect_models_rows(scenario: Scenario) {

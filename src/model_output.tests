@@ -28,10 +28,13 @@ fn stuck_times(history: [[Host; 2]], stall: Stall, index: Int) -> List<Int> {
 fn causes(history: [[Host; 2]], stall: Stall) -> Text {
   [0, 1]
     .filter_map(index => {
-      host = history[try stuck_times(history, stall, index).last()][index]
+      times = stuck_times(history, stall, index)
+      host = history[try times.last()][index]
       line = host.line_of_byte[host.buffer[0]]
       held = if host.small_lines.has(line) { "a small write" } else { "the tail of a write" }
-      "{names[index]} holds {held} (line {line})"
+      is_throughout = times.size == stall.end - stall.start
+      ending = if is_throughout { "" } else { " for {times.size} ms from {times[0]} ms" }
+      "{names[index]} holds {held} (line {line}){ending}"
     })
     .join(", and ")
 }
