@@ -20,8 +20,10 @@
 7. Running what `--compare` names as best leaves no side stuck, and no smaller set of the listed
    fixes does that.
 8. Each row of the comparison has the figures of the timeline that its fixes give.
-9. A fix never changes how many bytes a side writes between its reads and waits, and rules 1 to 6
+9. A fix never changes how many bytes a side writes between its reads and waits, and the other rules
    hold for a fixed run.
+10. Each side that's stuck during a stall has one cause, the client's first. A cause is true for
+    exactly the time that it gives, or its whole stall if it gives none.
 
 ## Other rules
 - With `tail hold`, a held tail waits until all earlier data is acknowledged, as in RFC 896, and not
@@ -31,8 +33,6 @@
 - When such a tail is released, small writes that queued behind it go with it only if all earlier
   data is acknowledged. If they fill its segment before then, that goes at once, like any full one.
 - A second segment of any size draws an acknowledgment.
-- If both directions are stuck at once, that's one stall with two causes. Both are named from its
-  first row, even if one of those writes is made much later.
 - A run lasts until its last acknowledgment arrives, which may be well after both sides finish. The
   summary's percentage is of that length.
 - Within a millisecond, an end takes what has arrived, sends what that releases, takes its steps,

@@ -135,6 +135,11 @@ and holds the acknowledgment that they wait for. Other acknowledgments don't mat
 unbroken run of milliseconds in which either side is stuck, so the time that the segment and the
 acknowledgment spend on the wire isn't counted.
 
+Each side that's stuck during a stall has one cause, the client's first. A cause that starts after
+its stall, or ends before it, says when it holds, in the stall's first row and in the summary:
+
+    server holds a small write (line 5) for 51 ms from 150 ms
+
 A real stack may differ in two ways:
 - Linux may not hold the tail of one large write, since it waits only for earlier *short* segments.
   So a stall like the one in examples/large-reply.txt may not happen there. To simulate that, add

@@ -213,10 +213,11 @@ test "the timeline has a row for each millisecond, marked if it's stalled" (scen
   }
 }
 
-test "no stall outlasts the acknowledgment delays that it waits on" (scenario: Scenario) {
+test "no cause outlasts the acknowledgment delay that it waits on" (scenario: Scenario) {
   script = parse(scenario.script_text())
   for stall in find_stalls(simulator.run(script)) {
-    expect stall.length() <= stall.causes.sum(cause => script.plan(cause.sender.peer()).ack_delay)
+    expect stall.causes.all(cause => cause.length() <= script.plan(cause.sender.peer()).ack_delay)
+    expect stall.length() <= stall.causes.sum(cause => cause.length())
   }
 }
 

@@ -10,9 +10,17 @@ pub type Pattern =
   | small_write    // it's shorter than a segment, though its start may have filled an earlier one
   | leftover_tail  // it's a segment or more, and what didn't fit in full segments is held
 
-// `line` is that of the write with the first held byte. `held_bytes` is as of the last millisecond
-// in which the sender is stuck, and includes any later writes that queued behind that one.
-pub data Cause { sender: Side, pattern: Pattern, line: Int, held_bytes: Int }
+// The sender is stuck for the milliseconds `start..end`, which may be only part of its stall.
+pub data Cause {
+  sender: Side,
+  pattern: Pattern,
+  line: Int,        // that of the write with the first held byte
+  held_bytes: Int,  // in the last of those milliseconds, with any later writes that queued
+  start: NonNegative,
+  end: NonNegative,
+} where start < end
+
+pub fn Cause.length(self) -> Int { @end - @start }
 
 // The milliseconds `start..end`. Each side that's stuck in any of them has a cause.
 pub data Stall { start: NonNegative, end: NonNegative, causes: List<Cause> } where start < end
@@ -57,18 +65,34 @@ spec fn sends_data(frame: Frame) -> Bool {
   any event in frame.client.events + frame.server.events { event is :sent(_) }
 }
 
-// In this frame the cause's sender is stuck and holds that many bytes, the first of which is from
-// the write on that line. A write is small if it's shorter than a segment.
+// In this frame the cause's sender is stuck, and the first byte that it holds is from the write on
+// that line. A write is small if it's shorter than a segment.
 spec fn is_true_of(run: Run, frame: Frame, cause: Cause) -> Bool {
   progress = frame.activity(cause.sender).progress
-  is_waiting(run, frame, cause.sender)
-    and cause.held_bytes == progress.written - progress.sent
-    and any write in run.account(cause.sender).writes {
-      write.line == cause.line
-        and write.start <= progress.sent < write.end
-        and (cause.pattern is :small_write)
-          == (write.end - write.start < run.account(cause.sender).rules.segment_size)
+  is_waiting(run, frame, cause.sender) and any write in run.account(cause.sender).writes {
+    write.line == cause.line
+      and write.start <= progress.sent < write.end
+      and (cause.pattern is :small_write)
+        == (write.end - write.start < run.account(cause.sender).rules.segment_size)
+  }
+}
+
+// The cause is true throughout its own time, and its sender isn't stuck in the rest of the stall.
+spec fn has_right_time(run: Run, stall: Stall, cause: Cause) -> Bool {
+  stall.start <= cause.start and cause.end <= stall.end and every frame in run.frames {
+    if frame.start < cause.end and cause.start < frame.end {
+      cause.start <= frame.start and frame.end <= cause.end and is_true_of(run, frame, cause)
+    } else if frame.start < stall.end and stall.start < frame.end {
+      not is_waiting(run, frame, cause.sender)
     }
+  }
+}
+
+spec fn has_right_amount(run: Run, cause: Cause) -> Bool {
+  any frame in run.frames {
+    progress = frame.activity(cause.sender).progress
+    frame.end == cause.end and cause.held_bytes == progress.written - progress.sent
+  }
 }
 
 spec fn blames_once(causes: [Cause], sender: Side) -> Bool {
@@ -116,16 +140,17 @@ pub fn find_stalls(run: Run) -> List<Stall> {
     }
   }
 
-  // Each cause is true as of the last millisecond of the stall in which its sender is stuck.
+  // Each cause is true for exactly its own time, and has what's held at the end of that.
   claim every stall in result {
     every cause in stall.causes {
-      any frame in run.frames {
-        stall.start < frame.end <= stall.end
-          and is_true_of(run, frame, cause)
-          and every later in run.frames {
-            if frame.end <= later.start < stall.end { not is_waiting(run, later, cause.sender) }
-          }
-      }
+      has_right_time(run, stall, cause) and has_right_amount(run, cause)
+    }
+  }
+
+  // The client's cause comes first.
+  claim every stall in result {
+    every i in 1..stall.causes.size {
+      stall.causes[i - 1].sender is :client and stall.causes[i].sender is :server
     }
   }
 
@@ -219,6 +244,8 @@ fn cause_of(run: Run, frame: Frame, sender: Side, earlier: [Cause]) -> Cause? {
     pattern: if is_small { :small_write } else { :leftover_tail },
     line: write.line,
     held_bytes: progress.held_bytes(),
+    start: so_far?.start else frame.start,
+    end: frame.end,
   }
 }
 

@@ -20,13 +20,20 @@ fn burst_text(burst: Burst) -> Text {
   if burst.segments() == 1 { "{burst.size} B" } else { "{burst.segments()} x {burst.size} B" }
 }
 
-internal fn causes_text(stall: Stall) -> Text { stall.causes.map(cause_text).join(", and ") }
+internal fn causes_text(stall: Stall) -> Text {
+  stall.causes.map(cause => cause_text(cause, stall)).join(", and ")
+}
 
-fn cause_text(cause: Cause) -> Text {
+fn cause_text(cause: Cause, stall: Stall) -> Text {
   pattern = match cause.pattern {
     :small_write => "a small write"
     :leftover_tail => "the tail of a write"
   }
 
-  "{cause.sender} holds {pattern} (line {cause.line})"
+  var text = "{cause.sender} holds {pattern} (line {cause.line})"
+  if cause.start > stall.start or cause.end < stall.end {
+    text.add(" for {cause.length()} ms from {cause.start} ms")
+  }
+
+  text
 }
