@@ -773,3 +773,49 @@ test "a cause that ends before its stall says when" with scenarios {
     """
   expect_output("", text, stdout)
 }
+
+test "a run with no stall says how long each side held bytes" with scenarios {
+  text = """
+    segment 10
+    latency 2
+    ack-delay 2
+    client tail send
+    client write 15
+    client write 15
+    server read 30
+    server write 25
+    client read 25
+    """
+  stdout = """
+    A row shows what each end holds, and what's on the wire, after one millisecond.
+    => is data, and -> is an acknowledgment (ack). Search for STALL to find stalls.
+
+    ms  client |wire | server  what happens
+     0     5 B |   =>|         client writes 15 B (line 5), sends 10 B, sends 5 B, writes 15 B (line 6), sends 10 B
+     1     5 B |   =>|
+     2     5 B |<-   | ack     server gets 10 B, gets 5 B, acks (2nd segment), gets 10 B
+     3     5 B |<-   | ack
+     4         |<- =>|         client gets ack, sends 5 B; server acks (timer)
+     5         |<- =>|
+     6         |<=   | 5 B     client gets ack; server gets 5 B, reads 30 B (line 7), writes 25 B (line 8), sends 2 x 10 B, acks (with the data)
+     7         |<=   | 5 B
+     8         |   ->| 5 B     client gets ack, gets 2 x 10 B, acks (2nd segment)
+     9         |   ->| 5 B
+    10         |<=   |         server gets ack, sends 5 B
+    11         |<=   |
+    12     ack |     |         client gets 5 B, reads 25 B (line 9)
+    13     ack |     |
+    14         |   ->|         client acks (timer)
+    15         |   ->|
+    16         |     |         server gets ack
+
+    SUMMARY
+    The client wrote 30 B (30 B delivered), and finished at 12 ms.
+    The server wrote 25 B (25 B delivered), and finished at 6 ms.
+    No stalls in a run of 17 ms.
+    The client held bytes for 4 ms, waiting on the wire. Try nagle off.
+    The server held bytes for 4 ms, waiting on the wire. Try nagle off.
+
+    """
+  expect_output("", text, stdout)
+}

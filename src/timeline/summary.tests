@@ -16,6 +16,13 @@ test "a run with no stalls" {
     """
 }
 
+test "a tail that's held for a round trip is mentioned, though it's no stall" {
+  expect summary_for(["latency 100", "client write 3000", "server read 3000"]).lines()[3..] == [
+    "No stalls in a run of 601 ms.",
+    "The client held bytes for 200 ms, waiting on the wire. Try nagle off.",
+  ]
+}
+
 test "a stall of each kind" {
   script_lines = [
     "server ack-delay 40",
