@@ -123,6 +123,13 @@ pub fn summary(scenario: Scenario, history: [[Host; 2]]) -> List<Text> {
   last = history[history.size - 1]
   var lines: List<Text> = ["SUMMARY", side_line(scenario, last, 0), side_line(scenario, last, 1)]
   lines.push(total_line(history))
+  for index, name in names {
+    held_ms = history.count(hosts => hosts[index].buffer.size > 0)
+    if held_ms > 0 and not history.any(is_stalled) {
+      lines.push("The {name} held bytes for {held_ms} ms, waiting on the wire. Try nagle off.")
+    }
+  }
+
   for index, stall in stalls_in(history) {
     if index == 0 { lines.push("stall from ms length held cause") }
     held = [0, 1]
