@@ -140,6 +140,12 @@ its stall, or ends before it, says when it holds, in the stall's first row and i
 
     server holds a small write (line 5) for 51 ms from 150 ms
 
+A pause that's no stall can still be long, as when a tail waits for a round trip on a slow link. So
+if a run has no stall, the summary has a line for each side that held bytes, the client first. Its
+figure is the number of rows that show that side holding them:
+
+    The client held bytes for 200 ms, waiting on the wire. Try nagle off.
+
 A real stack may differ in two ways:
 - Linux may not hold the tail of one large write, since it waits only for earlier *short* segments.
   So a stall like the one in examples/large-reply.txt may not happen there. To simulate that, add

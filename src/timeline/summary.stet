@@ -9,7 +9,16 @@ internal fn summary(run: Run, stalls: [Stall]) -> Text {
   var text = "SUMMARY\n"
   for side in Side.all { text.add("{side_line(run, side)}\n") }
   text.add("{total_line(run, stalls)}\n")
-  if stalls.is_empty() { return text }
+  if stalls.is_empty() {
+    for side in Side.all {
+      ms = time_holding(run, side)
+      if ms > 0 {
+        text.add("The {side} held bytes for {ms} ms, waiting on the wire. Try nagle off.\n")
+      }
+    }
+
+    return text
+  }
 
   text.add("\n{stall_table(stalls)}\n")
   for pattern in Pattern.all {
@@ -35,6 +44,13 @@ fn total_line(run: Run, stalls: [Stall]) -> Text {
   stalled = stalls.sum(stall => stall.length())
   percent = (100.0 * F64(stalled) / F64(run.length())).to_fixed(1)
   "{stalls.size.with_noun("stall")} took {stalled} ms of the run's {run.length()} ms ({percent}%)."
+}
+
+// How many milliseconds end with the side holding bytes.
+fn time_holding(run: Run, side: Side) -> Int {
+  run.frames.sum(frame => {
+    if frame.activity(side).progress.held_bytes() > 0 { frame.end - frame.start } else { 0 }
+  })
 }
 
 fn stall_table(stalls: [Stall]) -> Text {
