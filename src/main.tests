@@ -819,3 +819,48 @@ test "a run with no stall says how long each side held bytes" with scenarios {
     """
   expect_output("", text, stdout)
 }
+
+test "a row that's quicker than the best is named" with scenarios {
+  text = """
+    latency 100
+    client write 3000
+    server read 3000
+    """
+  stdout = """
+    fix              stalls  stalled    done   saves  segments
+    none                  0     0 ms  300 ms    0 ms         3
+    client-nodelay        0     0 ms  100 ms  200 ms         3
+    server-nodelay        0     0 ms  300 ms    0 ms         3
+    client-quickack       0     0 ms  300 ms    0 ms         3
+    server-quickack       0     0 ms  300 ms    0 ms         3
+
+    Quickest: client-nodelay, 200 ms sooner than the best
+    Best: none
+
+    """
+  expect_output("--compare", text, stdout)
+}
+
+test "the quickest may have stalls, and a tie goes to the first row" with scenarios {
+  text = """
+    latency 300
+    ack-delay 500
+    tail send
+    server write 1364
+    server write 318
+    server wait 1000
+    server write 1460
+    server write 6905
+    """
+  stdout = """
+    fix              stalls  stalled     done    saves  segments
+    none                  1   500 ms  1400 ms     0 ms         7
+    client-nodelay        1   500 ms  1400 ms     0 ms         7
+    client-quickack       0     0 ms  1500 ms  -100 ms         8
+
+    Quickest: none, 100 ms sooner than the best
+    Best: client-quickack
+
+    """
+  expect_output("--compare --side client", text, stdout)
+}
