@@ -115,5 +115,15 @@ pub fn text(scenario: Scenario, side: Str) -> Text {
     output.add("\n")
   }
 
-  "{output}\nBest: {best.name()}\n"
+  var quickest = copy best
+  for one in rows {
+    if one.done < quickest.done { quickest = one }
+  }
+
+  output.add("\n")
+  if quickest != best {
+    output.add("Quickest: {quickest.name()}, {best.done - quickest.done} ms sooner than the best\n")
+  }
+
+  "{output}Best: {best.name()}\n"
 }
