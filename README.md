@@ -115,7 +115,12 @@ examples/header-then-body.txt, that's
 The best is the smallest set of the listed fixes that leaves no stall, so it's `none` if there was no
 stall. Ties go to the earliest `done`, then the fewest segments, then the order of the rows, by a
 pair's first fix and then its second. If it takes two fixes, the pair gets a last row, named as
-`--fix` takes it. The best needn't be the quickest, so look at `done` too.
+`--fix` takes it.
+
+The best needn't be the quickest. If any row has an earlier `done`, a line above `Best:` names the
+row with the earliest, or the first of those that tie, even if that row has stalls:
+
+    Quickest: client-nodelay, 200 ms sooner than the best
 
 If you control only one end, add `--side client` or `--side server`. Then only that side's fixes are
 listed and chosen from, though both sides' stalls still count.

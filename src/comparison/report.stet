@@ -1,4 +1,4 @@
-// A comparison as text: its table, and then the name of the best.
+// A comparison as text: its table, the quickest row if that beats the best, and then the best.
 pub module
 
 import unicode
@@ -21,7 +21,18 @@ pub fn text(comparison: Comparison) -> Text {
   }
 
   columns = unicode.format_table(rows, [:left, :right, :right, :right, :right, :right])
-  "{columns}\nBest: {name(comparison.best)}\n"
+  "{columns}\n{quickest_line(comparison)}Best: {name(comparison.best)}\n"
+}
+
+// This is empty unless a row is done sooner than the best. A tie goes to the earlier row.
+fn quickest_line(comparison: Comparison) -> Text {
+  quickest = comparison.rows.min_by(trial => trial.figures.done) else panic("a table has no rows")
+  sooner = comparison.best.figures.done - quickest.figures.done
+  if sooner > 0 {
+    "Quickest: {name(quickest)}, {sooner} ms sooner than the best\n"
+  } else {
+    ""
+  }
 }
 
 // A pair is named as `--fix` takes it.
