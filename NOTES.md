@@ -1,10 +1,7 @@
 # Notes
 
 ## Open questions about the spec
-- **Should `tail send` be let off rule 4?** Its ticket says that a large write goes out whole, but
-  after an earlier short segment, as with two writes of 2000 B, that would put two in flight while
-  small writes are held back. The ticket doesn't lift rule 4, and SPEC.md has it too, so there the
-  tail waits until the earlier short segment is acknowledged. That costs up to a round trip.
+None.
 
 ## Rules that must always hold
 1. Every byte that either side writes is delivered exactly once and in order.
@@ -14,7 +11,8 @@
    stuck.
 3. In a stall, neither end may send what it holds, and no data is sent.
 4. While small writes are held back, a sender never has more than one unacknowledged short segment
-   in flight. That holds with `tail send` too.
+   in flight. That holds with `tail send` too, so a tail that would be a second one waits until the
+   first is acknowledged.
 5. Stalls never overlap, and add up to no more than the length of the run.
 6. The timeline has one row for each millisecond, and marks just the rows that are in a stall.
 7. Running what `--compare` names as best leaves no side stuck, and no smaller set of the listed

@@ -154,7 +154,9 @@ figure is the number of rows that show that side holding them:
 A real stack may differ in two ways:
 - Linux may not hold the tail of one large write, since it waits only for earlier *short* segments.
   So a stall like the one in examples/large-reply.txt may not happen there. To simulate that, add
-  [`tail send`](#large-writes) to the script.
+  [`tail send`](#large-writes) to the script. But even then, a small write behind only full
+  segments is held here, where Linux may send it. So writes of 1460 B and then 100 B stall here,
+  and may not there.
 - Some stacks count only full segments toward an acknowledgment. Writes of 100 B and then 1500 B
   would stall there, and get "No stalls" here.
 
