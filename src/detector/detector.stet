@@ -1,9 +1,12 @@
 // Finds the stalls in a run, and the write that's stuck in each.
 pub module
 
+part proofs/causes
+
 import script { NonNegative, Side }
-import simulator { Account, Frame, Run, nothing_may_go }
+import simulator { Account, Frame, Run, follows, nothing_may_go, progress_after }
 import simulator/endpoint { Write, are_end_to_end, end_of_writes }
+import simulator/event { has_send }
 import simulator/flow { Progress, Rules }
 
 pub type Pattern =
@@ -62,7 +65,7 @@ pub spec fn is_mutual_wait(run: Run, frame: Frame) -> Bool {
 }
 
 spec fn sends_data(frame: Frame) -> Bool {
-  any event in frame.client.events + frame.server.events { event is :sent(_) }
+  has_send(frame.client.events) or has_send(frame.server.events)
 }
 
 // In this frame the cause's sender is stuck, and the first byte that it holds is from the write on
@@ -77,12 +80,13 @@ spec fn is_true_of(run: Run, frame: Frame, cause: Cause) -> Bool {
   }
 }
 
-// The cause is true throughout its own time, and its sender isn't stuck in the rest of the stall.
-spec fn has_right_time(run: Run, stall: Stall, cause: Cause) -> Bool {
-  stall.start <= cause.start and cause.end <= stall.end and every frame in run.frames {
+// The cause is true throughout its own time, and its sender isn't stuck in the rest of its stall,
+// which is `start..end`.
+spec fn has_right_time(run: Run, start: Int, end: Int, cause: Cause) -> Bool {
+  start <= cause.start and cause.end <= end and every frame in run.frames {
     if frame.start < cause.end and cause.start < frame.end {
       cause.start <= frame.start and frame.end <= cause.end and is_true_of(run, frame, cause)
-    } else if frame.start < stall.end and stall.start < frame.end {
+    } else if frame.start < end and start < frame.end {
       not is_waiting(run, frame, cause.sender)
     }
   }
@@ -92,6 +96,12 @@ spec fn has_right_amount(run: Run, cause: Cause) -> Bool {
   any frame in run.frames {
     progress = frame.activity(cause.sender).progress
     frame.end == cause.end and cause.held_bytes == progress.written - progress.sent
+  }
+}
+
+spec fn is_client_first(causes: [Cause]) -> Bool {
+  every i in 1..causes.size {
+    causes[i - 1].sender is :client and causes[i].sender is :server
   }
 }
 
@@ -143,16 +153,12 @@ pub fn find_stalls(run: Run) -> List<Stall> {
   // Each cause is true for exactly its own time, and has what's held at the end of that.
   claim every stall in result {
     every cause in stall.causes {
-      has_right_time(run, stall, cause) and has_right_amount(run, cause)
+      has_right_time(run, stall.start, stall.end, cause) and has_right_amount(run, cause)
     }
   }
 
   // The client's cause comes first.
-  claim every stall in result {
-    every i in 1..stall.causes.size {
-      stall.causes[i - 1].sender is :client and stall.causes[i].sender is :server
-    }
-  }
+  claim every stall in result { is_client_first(stall.causes) }
 
   // A sender that's stuck at any time during a stall has one of its causes.
   claim every stall in result {
@@ -167,26 +173,30 @@ pub fn find_stalls(run: Run) -> List<Stall> {
   for at, frame in run.frames {
     invariant every stall in stalls { at > 0 and stall.end <= run.frames[at - 1].end }
     invariant are_in_order(stalls)
+    invariant every stall in stalls { has_right_causes(run, stall) }
     invariant every stall in stalls {
-      every earlier in run.frames {
-        if earlier.start < stall.end and stall.start < earlier.end {
-          blames_all_who_wait(run, earlier, stall.causes)
-        }
-      }
+      every cause in stall.causes { cause.end <= stall.end }
     }
 
     if not is_stalled(run, frame) { continue }
 
-    var start = frame.start, earlier_causes = List<Cause>()
     if stalls.last() is some(last) and last.end == frame.start {
-      start = last.start
-      earlier_causes = last.causes
+      longer = Stall { ..last, end: frame.end, causes: causes_in(run, frame, last.causes) }
+      proof stall_grows(run, at, last, longer)
       stalls.pop()
+      stalls.push(longer)
+    } else {
+      stall = Stall { start: frame.start, end: frame.end, causes: causes_in(run, frame, []) }
+      proof stall_starts(run, at, stall)
+      stalls.push(stall)
     }
-
-    stalls.push(Stall { start, end: frame.end, causes: causes_in(run, frame, earlier_causes) })
   }
 
+  prove every frame in run.frames {
+    if is_mutual_wait(run, frame) { not sends_data(frame) }
+  }
+
+  prove every stall in stalls { has_causes(run, stall) } by { causes_are_right(run, stall) }
   stalls
 }
 
@@ -217,8 +227,9 @@ fn is_stuck(run: Run, frame: Frame, sender: Side) -> Bool {
 
 // A stall's causes as of this frame, given those of its earlier frames.
 fn causes_in(run: Run, frame: Frame, earlier: [Cause]) -> List<Cause> {
-  proved require run.frames.has(frame)
-  claim blames_all_who_wait(run, frame, result)
+  proved require run.frames.has(frame) and every cause in earlier { cause.end <= frame.start }
+  claim are_next_causes(run, frame, earlier, result)
+  claim every cause in result { cause.end <= frame.end }
 
   var causes = List<Cause>()
   if cause_of(run, frame, :client, earlier) is some(cause) { causes.push(cause) }
@@ -228,10 +239,8 @@ fn causes_in(run: Run, frame: Frame, earlier: [Cause]) -> List<Cause> {
 
 // A sender that's no longer stuck keeps its cause, since the other may carry the stall on.
 fn cause_of(run: Run, frame: Frame, sender: Side, earlier: [Cause]) -> Cause? {
-  proved require run.frames.has(frame)
-  claim if is_waiting(run, frame, sender) {
-    result is some(cause) and cause.sender == sender and is_true_of(run, frame, cause)
-  }
+  proved require run.frames.has(frame) and every cause in earlier { cause.end <= frame.start }
+  claim carries_on(run, frame, sender, cause_for(earlier, sender), result)
 
   so_far = earlier.first_where(cause => cause.sender == sender)
   if not is_stuck(run, frame, sender) { return so_far }

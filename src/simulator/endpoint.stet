@@ -3,7 +3,7 @@ pub module
 
 import script { NonNegative, Step, bytes_to_read, bytes_to_write, planned_writes }
 import ./event {
-  AckReason, Event, arrivals_in, explains_receiver, explains_sender, sends_in, writes_in,
+  AckReason, Event, arrivals_in, explains_receiver, explains_sender, has_send, sends_in, writes_in,
 }
 import ./flow { Flow, Rules, TooLarge, sooner }
 
@@ -140,6 +140,13 @@ spec fn keeps_receivers_change(
   }
 }
 
+// If the end sent data in the millisecond `now`, that's on the wire and it holds no acknowledgment.
+spec fn has_acked_with_data(events: [Event], outgoing: Flow, incoming: Flow, now: Int) -> Bool {
+  if has_send(events) {
+    outgoing.has_just_sent(now) and not incoming.progress.holds_ack()
+  }
+}
+
 // Does all that this end can do in the millisecond `now`. The timer comes last, so that data which
 // is sent in the same millisecond carries the acknowledgment.
 internal fn Endpoint.act(edit self, edit incoming: Flow, now: NonNegative) -> List<Event>
@@ -147,6 +154,8 @@ internal fn Endpoint.act(edit self, edit incoming: Flow, now: NonNegative) -> Li
   claim if succeeds { is_senders_change(result, old @outgoing, @outgoing) }
   claim if succeeds { is_receivers_change(result, old incoming, incoming, now) }
   claim if succeeds { @outgoing.sendable_bytes() == 0 }
+  claim if succeeds { has_acked_with_data(result, @outgoing, incoming, now) }
+  claim if succeeds and (old incoming).has_just_sent(now) { incoming.has_just_sent(now) }
   claim if succeeds { identical(@steps, old @steps) and @cannot_read(incoming) }
   claim if succeeds {
     lines_and_sizes(@writes) == lines_and_sizes(old @writes) + writes_in(result)
@@ -161,7 +170,7 @@ internal fn Endpoint.act(edit self, edit incoming: Flow, now: NonNegative) -> Li
   while @outgoing.take_ack(now) {
     invariant is_senders_change(events, old @outgoing, @outgoing)
     invariant is_receivers_change(events, old incoming, incoming, now)
-    invariant writes_in(events) == []
+    invariant writes_in(events) == [] and not has_send(events)
 
     events.push_unique(:received_ack)
   }
@@ -175,6 +184,8 @@ internal fn Endpoint.act(edit self, edit incoming: Flow, now: NonNegative) -> Li
     invariant is_receivers_change(events, old incoming, incoming, now)
     invariant lines_and_sizes(@writes) == lines_and_sizes(old @writes) + writes_in(events)
     invariant if (old self).agrees_with_flows(old incoming) { @agrees_with_flows(incoming) }
+    invariant has_acked_with_data(events, @outgoing, incoming, now)
+    invariant if (old incoming).has_just_sent(now) { incoming.has_just_sent(now) }
 
     @transmit(edit incoming, now, edit events)
     if not @take_step(incoming, now, edit events) { break }
@@ -203,6 +214,8 @@ fn receive(edit incoming: Flow, now: NonNegative, edit events: List<Event>) {
   claim keeps_receivers_change(old events, events, old incoming, incoming, now)
   claim every outgoing: Flow { keeps_senders_change(old events, events, outgoing, outgoing) }
   claim writes_in(events) == writes_in(old events)
+  claim has_send(events) == has_send(old events)
+  claim if (old incoming).has_just_sent(now) { incoming.has_just_sent(now) }
 
   loop {
     ack_sent = incoming.progress.ack_sent
@@ -217,6 +230,9 @@ fn Endpoint.transmit(edit self, edit incoming: Flow, now: NonNegative, edit even
   claim keeps_senders_change(old events, events, old @outgoing, @outgoing)
   claim writes_in(events) == writes_in(old events)
   claim @outgoing.sendable_bytes() == 0
+  claim if has_acked_with_data(old events, old @outgoing, old incoming, now) {
+    has_acked_with_data(events, @outgoing, incoming, now)
+  }
 
   while @outgoing.send(now) is some(burst) {
     decreases @outgoing.progress.held_bytes()

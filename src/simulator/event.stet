@@ -23,6 +23,10 @@ pub spec fn sends_in(events: [Event]) -> [Burst] {
   events.flat_map(event => if event is :sent(burst) { [burst] } else { [] })
 }
 
+pub spec fn has_send(events: [Event]) -> Bool {
+  any event in events { event is :sent(_) }
+}
+
 pub spec fn arrivals_in(events: [Event]) -> [Burst] {
   events.flat_map(event => if event is :received(burst) { [burst] } else { [] })
 }

@@ -109,6 +109,11 @@ pub type Flow {
 
 internal spec fn Flow.arrived(self) -> [Burst] { @bursts[..@bursts_arrived] }
 
+// The latest burst left in the millisecond `now`, and is still on the wire.
+internal spec fn Flow.has_just_sent(self, now: Int) -> Bool {
+  @bursts_arrived < @bursts.size and @bursts[@bursts.size - 1].sent_at == now
+}
+
 pub fn Flow.new(rules: Rules) -> Flow { Flow { rules } }
 
 pub fn Flow.write(edit self, bytes: Positive) fails TooLarge {

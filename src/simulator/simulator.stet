@@ -8,7 +8,8 @@ import ./endpoint {
   Endpoint, Outcome, Write, are_end_to_end, end_of_writes, is_right_outcome, lines_and_sizes,
 }
 import ./event {
-  Event, arrivals_in, bytes_written, explains_receiver, explains_sender, sends_in, writes_in,
+  Event, arrivals_in, bytes_written, explains_receiver, explains_sender, has_send, sends_in,
+  writes_in,
 }
 import ./flow { Flow, Progress, Rules, TooLarge, end_of, is_full_or_one_short, sooner }
 
@@ -42,6 +43,15 @@ pub spec fn nothing_may_go(rules: Rules, progress: Progress, frame_end: Int) -> 
   ack_waits = progress.ack_sent == progress.delivered
     or frame_end <= progress.ack_held_since + rules.ack_delay
   data_waits and ack_waits
+}
+
+// Data that the side sends in the frame hasn't arrived by its end, and leaves the side with no
+// acknowledgment held.
+pub spec fn acks_with_data(frame: Frame, side: Side) -> Bool {
+  if has_send(frame.activity(side).events) {
+    frame.activity(side).progress.has_data_in_flight()
+      and not frame.activity(side.peer()).progress.holds_ack()
+  }
 }
 
 // All that one side did, in order.
@@ -106,6 +116,11 @@ pub type Run {
   claim every frame in @frames {
     nothing_may_go(@client.rules, frame.client.progress, frame.end)
       and nothing_may_go(@server.rules, frame.server.progress, frame.end)
+  }
+
+  // Data never arrives in the millisecond that it's sent in, and carries any held acknowledgment.
+  claim every frame in @frames {
+    acks_with_data(frame, :client) and acks_with_data(frame, :server)
   }
 
   // The counters, which the columns and the detector read, agree with the events in every frame.
@@ -245,6 +260,10 @@ pub fn run(script: Script) -> Run fails TooLarge {
     }
 
     invariant every frame in frames { is_single_or_quiet(frame) }
+    invariant every frame in frames {
+      acks_with_data(frame, :client) and acks_with_data(frame, :server)
+    }
+
     invariant is_record_of(frames, :client, client.outgoing)
     invariant is_record_of(frames, :server, server.outgoing)
     invariant identical(client.steps, script.client.steps)
