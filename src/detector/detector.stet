@@ -4,7 +4,7 @@ pub module
 part proofs/causes
 
 import script { NonNegative, Side }
-import simulator { Account, Frame, Run, follows, nothing_may_go, progress_after }
+import simulator { Account, Frame, Run, follows, nothing_may_go }
 import simulator/endpoint { Write, are_end_to_end, end_of_writes }
 import simulator/event { has_send }
 import simulator/flow { Progress, Rules }
@@ -196,7 +196,7 @@ pub fn find_stalls(run: Run) -> List<Stall> {
     if is_mutual_wait(run, frame) { not sends_data(frame) }
   }
 
-  prove every stall in stalls { has_causes(run, stall) } by { causes_are_right(run, stall) }
+  prove every stall in stalls { meets_cause_claims(run, stall) } by { causes_are_right(run, stall) }
   stalls
 }
 

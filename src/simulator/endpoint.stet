@@ -250,6 +250,7 @@ fn Endpoint.take_step(
   edit events: List<Event>,
 ) -> Bool {
   claim keeps_receivers_change(old events, events, incoming, incoming, now)
+  claim has_send(events) == has_send(old events)
   claim if succeeds {
     keeps_senders_change(old events, events, old @outgoing, @outgoing)
   }

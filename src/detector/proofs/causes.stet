@@ -21,8 +21,14 @@ spec fn carries_on(run: Run, frame: Frame, sender: Side, before: Cause?, after: 
   }
 }
 
-// That's the sender's cause in a stall of `start..end`. If it ended early, the receiver has
-// acknowledged all that was sent.
+spec fn are_next_causes(run: Run, frame: Frame, before: [Cause], after: [Cause]) -> Bool {
+  is_client_first(after)
+    and carries_on(run, frame, :client, cause_for(before, :client), cause_for(after, :client))
+    and carries_on(run, frame, :server, cause_for(before, :server), cause_for(after, :server))
+}
+
+// `found` is right for the sender in a stall of `start..end`. If it's a cause that ended early, the
+// receiver has acknowledged all that was sent.
 spec fn is_senders_cause(run: Run, start: Int, end: Int, sender: Side, found: Cause?) -> Bool {
   opaque
   if found is some(cause) {
@@ -49,28 +55,23 @@ spec fn has_right_causes(run: Run, stall: Stall) -> Bool {
 }
 
 proof fn sends_nothing(run: Run, at: Int, sender: Side) {
-  require 0 <= at < run.frames.size and is_mutual_wait(run, run.frames[at])
-  claim not sends_data(run.frames[at])
-  claim run.frames[at].activity(sender).progress.sent == progress_after(run.frames, at, sender).sent
-
-  prove follows(progress_after(run.frames, at, sender), run.frames[at], sender)
-}
-
-proof fn cause_starts(run: Run, at: Int, sender: Side, after: Cause?) {
-  require 0 <= at < run.frames.size
-  require carries_on(run, run.frames[at], sender, none, after)
-  claim is_senders_cause(run, run.frames[at].start, run.frames[at].end, sender, after)
-}
-
-proof fn cause_grows(run: Run, at: Int, start: Int, sender: Side, before: Cause?, after: Cause?) {
   require 1 <= at < run.frames.size and is_mutual_wait(run, run.frames[at])
-  require start < run.frames[at].start
-  require is_senders_cause(run, start, run.frames[at].start, sender, before)
-  require carries_on(run, run.frames[at], sender, before, after)
-  claim is_senders_cause(run, start, run.frames[at].end, sender, after)
+  claim run.frames[at].activity(sender).progress.sent
+    == run.frames[at - 1].activity(sender).progress.sent
+
+  prove not sends_data(run.frames[at])
+  prove follows(run.frames[at - 1].activity(sender).progress, run.frames[at], sender)
+}
+
+proof fn cause_grows(run: Run, at: Int, sender: Side, before: Stall, after: Cause?) {
+  require 1 <= at < run.frames.size and is_mutual_wait(run, run.frames[at])
+  require has_right_causes(run, before) and before.end == run.frames[at].start
+  require carries_on(run, run.frames[at], sender, cause_for(before.causes, sender), after)
+  claim is_senders_cause(run, before.start, run.frames[at].end, sender, after)
 
   previous = run.frames[at - 1]
   frame = run.frames[at]
+  prove is_senders_cause(run, before.start, before.end, sender, cause_for(before.causes, sender))
   sends_nothing(run, at, sender)
   prove previous.end == frame.start
   prove follows(previous.activity(sender).progress, frame, sender)
@@ -78,7 +79,7 @@ proof fn cause_grows(run: Run, at: Int, start: Int, sender: Side, before: Cause?
     other == frame or other.end <= frame.start or frame.end <= other.start
   }
 
-  if before is some(was) and after is some(cause) {
+  if cause_for(before.causes, sender) is some(was) and after is some(cause) {
     if is_waiting(run, frame, sender) {
       prove was.end == frame.start
       prove is_true_of(run, previous, was)
@@ -95,9 +96,6 @@ proof fn stall_starts(run: Run, at: Int, stall: Stall) {
   require stall.start == run.frames[at].start and stall.end == run.frames[at].end
   require are_next_causes(run, run.frames[at], [], stall.causes)
   claim has_right_causes(run, stall)
-
-  cause_starts(run, at, :client, cause_for(stall.causes, :client))
-  cause_starts(run, at, :server, cause_for(stall.causes, :server))
 }
 
 proof fn stall_grows(run: Run, at: Int, before: Stall, after: Stall) {
@@ -107,32 +105,12 @@ proof fn stall_grows(run: Run, at: Int, before: Stall, after: Stall) {
   require are_next_causes(run, run.frames[at], before.causes, after.causes)
   claim has_right_causes(run, after)
 
-  cause_grows(
-    run,
-    at,
-    before.start,
-    :client,
-    cause_for(before.causes, :client),
-    cause_for(after.causes, :client),
-  )
-  cause_grows(
-    run,
-    at,
-    before.start,
-    :server,
-    cause_for(before.causes, :server),
-    cause_for(after.causes, :server),
-  )
-}
-
-spec fn are_next_causes(run: Run, frame: Frame, before: [Cause], after: [Cause]) -> Bool {
-  is_client_first(after)
-    and carries_on(run, frame, :client, cause_for(before, :client), cause_for(after, :client))
-    and carries_on(run, frame, :server, cause_for(before, :server), cause_for(after, :server))
+  cause_grows(run, at, :client, before, cause_for(after.causes, :client))
+  cause_grows(run, at, :server, before, cause_for(after.causes, :server))
 }
 
 // All that `find_stalls` claims of one stall's causes.
-spec fn has_causes(run: Run, stall: Stall) -> Bool {
+spec fn meets_cause_claims(run: Run, stall: Stall) -> Bool {
   stall.causes.size > 0
     and is_client_first(stall.causes)
     and (every cause in stall.causes {
@@ -151,7 +129,7 @@ spec fn has_causes(run: Run, stall: Stall) -> Bool {
 
 proof fn causes_are_right(run: Run, stall: Stall) {
   require has_right_causes(run, stall)
-  claim has_causes(run, stall)
+  claim meets_cause_claims(run, stall)
 
   prove stall.causes.size <= 2
   prove every cause in stall.causes { cause_for(stall.causes, cause.sender) == cause }
