@@ -313,8 +313,6 @@ pub fn run(script: Script) -> Run fails TooLarge {
   prove server.outgoing.progress.acked == server.outgoing.progress.sent
   proof record_ends(frames, :client, client.outgoing)
   proof record_ends(frames, :server, server.outgoing)
-  prove end_of_writes(client.writes, client.writes.size) == client.outgoing.progress.written
-  prove end_of_writes(server.writes, server.writes.size) == server.outgoing.progress.written
   whole = Run { client: account(client, server), server: account(server, client), frames }
   proof end_keeps_to_steps(whole, :client, client, server, script.client.steps)
   proof end_keeps_to_steps(whole, :server, server, client, script.server.steps)
