@@ -180,6 +180,8 @@ Of the run:
 - In every millisecond, the counts of bytes written, sent and delivered move by just what the events
   say. An acknowledgment is sent or received just when an event says so, and its delay is counted
   from the latest arrival.
+- Data never arrives in the millisecond that it's sent in, and an end that sends data doesn't end
+  that millisecond holding an acknowledgment.
 - With `nagle on`, a sender never ends a millisecond with two short segments unacknowledged, even
   with `tail send`.
 - With `nagle on`, a short segment waits until all earlier data is acknowledged. The only exception
@@ -188,17 +190,19 @@ Of the run:
   is unacknowledged.
 
 Of the stalls:
-- In every millisecond of a stall, one end holds bytes that it may not send, all that it did send
-  has arrived, the other holds an acknowledgment whose delay hasn't run out, and neither sends
-  anything.
-- Every such millisecond is in a stall, unless the first held byte is from a large write under
-  `tail send`. It's only tested that this exception hides no real stall.
+- A millisecond is in a stall exactly when a side is stuck in it: that side holds bytes that it may
+  not send, all that it did send has arrived, and the other holds an acknowledgment whose delay
+  hasn't run out. A side whose first held byte is from a large write under `tail send` doesn't count
+  as stuck. It's only tested that this exception hides no real stall.
+- No data is sent in a stall.
 - Stalls never overlap, and add up to no more than the length of the run.
 - Every stall has a cause, and never blames a socket that has `nagle off`, or the tail of one that
-  has `tail send`. A sender that's stuck at any time during the stall has exactly one.
-- As of the stall's last millisecond, a cause's sender is stuck and holds the amount that's given.
-  Its line is the write with the first held byte, and it's called a small write just if that write
-  is shorter than a segment.
+  has `tail send`. A sender that's stuck at any time during the stall has exactly one, and the
+  client's comes first.
+- A cause's sender is stuck throughout the cause's own time, and at no other time in that stall.
+  Throughout it, the cause's line is the write with the first held byte, and it's called a small
+  write just if that write is shorter than a segment. Its amount is what's held in its last
+  millisecond. Putting that time into words, or leaving it out, is only tested.
 - Finding the stalls never panics.
 
 Of the timeline, one row is drawn for each millisecond, in order. A row gets the mark of the stall
@@ -214,8 +218,9 @@ Of a comparison, whenever one is made:
 - It has a row for the script as written, then one for each listed fix, in order, and then one for
   the best if that's a pair. A fix is listed just if it changes the script and `--side` allows it.
 - A row's `stalls`, `stalled`, `done` and `segments` are those of the run that its fixes give.
-- The best is made of listed fixes, and its run has no stall. No smaller set of them does that, and
-  none of the same size does it with an earlier `done`, or as early with fewer segments.
+- The best is made of listed fixes, and its run has no stall and leaves no side stuck. No smaller
+  set of them does that, and none of the same size does it with an earlier `done`, or as early with
+  fewer segments.
 
 The simulation can't loop forever, though the only bound that's proved is the 63-bit clock.
 
@@ -233,11 +238,12 @@ millisecond at a time. That covers:
   small writes go with it;
 - that a run succeeds, and ends when it should;
 - the whole text of every row: what each end holds, the wire, the mark and the events;
-- every figure and cause in the summary, and which advice it gives;
+- every figure and cause in the summary, including how long each side held bytes, and which advice
+  it gives;
 - the exit code and the message for a read that never ends;
 - reading the options, and the timeline and summary that `--fix` gives;
 - that a comparison succeeds, its last tie-break by the order of fixes, and its whole text,
-  including `saves`.
+  including `saves` and the quickest row.
 
 Those scripts have small numbers. Large ones, the 63-bit limits, defaults, mistakes in a script or in
 the options, the rest of the wording and the pager are tested by examples. Nothing is compared with
