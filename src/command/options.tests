@@ -1,6 +1,6 @@
 // Reading --fix, --compare and --side, and the timeline that --fix gives.
 import server/scenarios { CommandResult, run_command }
-import /src/main { expect_output, with_script }
+import /src/main { expect_output, legend, small_write_advice, tail_advice, with_script }
 
 test "fixes give the edited script's timeline, with the user's line numbers" with scenarios {
   text = """
@@ -16,8 +16,7 @@ test "fixes give the edited script's timeline, with the user's line numbers" wit
     client read 15
     """
   stdout = """
-    A row shows what each end holds, and what's on the wire, after one millisecond.
-    => is data, and -> is an acknowledgment (ack). Search for STALL to find stalls.
+    {legend}
 
     ms  client |wire | server  what happens
      0         |   =>|         client writes 30 B (line 3), sends 30 B
@@ -39,8 +38,7 @@ test "fixes give the edited script's timeline, with the user's line numbers" wit
     stall  from ms  length  held  cause
         1        1    4 ms   5 B  client holds a small write (line 7)
 
-    A small write is held until the data before it is acknowledged. Send each
-    message in one write, or turn nagle off for the sender (TCP_NODELAY).
+    {small_write_advice}
 
     """
   options = each(
@@ -58,8 +56,7 @@ test "fixes give the edited script's timeline, with the user's line numbers" wit
 test "the fix none changes nothing" with scenarios {
   text = "segment 10\nack-delay 2\nclient write 15\nserver read 15\n"
   stdout = """
-    A row shows what each end holds, and what's on the wire, after one millisecond.
-    => is data, and -> is an acknowledgment (ack). Search for STALL to find stalls.
+    {legend}
 
     ms  client |wire | server  what happens
      0     5 B |   =>|         client writes 15 B (line 3), sends 10 B
@@ -80,8 +77,7 @@ test "the fix none changes nothing" with scenarios {
     stall  from ms  length  held  cause
         1        1    2 ms   5 B  client holds the tail of a write (line 3)
 
-    A tail is what's left of a write after its full segments, and is held until
-    they're acknowledged. Turn nagle off for the sender (TCP_NODELAY).
+    {tail_advice}
 
     """
   expect_output(each("", "--fix none", "--fix none,none"), text, stdout)

@@ -1,6 +1,6 @@
 // Timelines and comparisons of scripts that have `tail send`.
 import server/scenarios
-import /src/main { expect_output }
+import /src/main { expect_output, legend, small_write_advice }
 
 test "with tail send, a large reply goes out whole" with scenarios {
   text = """
@@ -14,8 +14,7 @@ test "with tail send, a large reply goes out whole" with scenarios {
     client read 35
     """
   stdout = """
-    A row shows what each end holds, and what's on the wire, after one millisecond.
-    => is data, and -> is an acknowledgment (ack). Search for STALL to find stalls.
+    {legend}
 
     ms  client |wire | server  what happens
      0         |   =>|         client writes 4 B (line 5), sends 4 B
@@ -38,8 +37,7 @@ test "with tail send, a large reply goes out whole" with scenarios {
 test "with tail send, a small write still stalls" with scenarios {
   text = "segment 10\nack-delay 3\ntail send\nclient write 25\nclient write 3\nserver read 28\n"
   stdout = """
-    A row shows what each end holds, and what's on the wire, after one millisecond.
-    => is data, and -> is an acknowledgment (ack). Search for STALL to find stalls.
+    {legend}
 
     ms  client |wire | server  what happens
      0     3 B |   =>|         client writes 25 B (line 4), sends 2 x 10 B, sends 5 B, writes 3 B (line 5)
@@ -62,8 +60,7 @@ test "with tail send, a small write still stalls" with scenarios {
     stall  from ms  length  held  cause
         1        1    3 ms   3 B  client holds a small write (line 5)
 
-    A small write is held until the data before it is acknowledged. Send each
-    message in one write, or turn nagle off for the sender (TCP_NODELAY).
+    {small_write_advice}
 
     """
   expect_output("", text, stdout)

@@ -1,6 +1,6 @@
 // The timeline and its summary: where the stalls are, their causes, and a run that has none.
 import server/scenarios { run_command }
-import /src/main { expect_output, with_script }
+import /src/main { expect_output, legend, small_write_advice, with_script }
 
 test "a script's timeline is printed" with scenarios {
   with_script("client write 100\nclient write 50\n", () => {
@@ -24,8 +24,7 @@ test "acknowledging the other side's stream doesn't hide a stall" with scenarios
     server read 8
     """
   stdout = """
-    A row shows what each end holds, and what's on the wire, after one millisecond.
-    => is data, and -> is an acknowledgment (ack). Search for STALL to find stalls.
+    {legend}
 
     ms  client |wire | server  what happens
      0     4 B |<= =>|         client writes 4 B (line 7), sends 4 B, writes 4 B (line 8); server writes 20 B (line 4), sends 2 x 10 B
@@ -54,8 +53,7 @@ test "acknowledging the other side's stream doesn't hide a stall" with scenarios
     stall  from ms  length  held  cause
         1        3    2 ms   4 B  client holds a small write (line 8)
 
-    A small write is held until the data before it is acknowledged. Send each
-    message in one write, or turn nagle off for the sender (TCP_NODELAY).
+    {small_write_advice}
 
     """
   expect_output("", text, stdout)
@@ -72,8 +70,7 @@ test "a cause that starts after its stall says when" with scenarios {
     server read 150
     """
   stdout = """
-    A row shows what each end holds, and what's on the wire, after one millisecond.
-    => is data, and -> is an acknowledgment (ack). Search for STALL to find stalls.
+    {legend}
 
     ms      client |wire | server      what happens
      0        50 B |<= =>|             client writes 100 B (line 2), sends 100 B, writes 50 B (line 3); server writes 10 B (line 4), sends 10 B
@@ -100,8 +97,7 @@ test "a cause that starts after its stall says when" with scenarios {
     stall  from ms  length        held  cause
         1        1    5 ms  50 B, 20 B  client holds a small write (line 3), and server holds a small write (line 6) for 3 ms from 3 ms
 
-    A small write is held until the data before it is acknowledged. Send each
-    message in one write, or turn nagle off for the sender (TCP_NODELAY).
+    {small_write_advice}
 
     """
   expect_output("", text, stdout)
@@ -119,8 +115,7 @@ test "a cause that ends before its stall says when" with scenarios {
     server write 20
     """
   stdout = """
-    A row shows what each end holds, and what's on the wire, after one millisecond.
-    => is data, and -> is an acknowledgment (ack). Search for STALL to find stalls.
+    {legend}
 
     ms      client |wire | server      what happens
      0        50 B |   =>|             client writes 100 B (line 4), sends 100 B, writes 50 B (line 5)
@@ -154,8 +149,7 @@ test "a cause that ends before its stall says when" with scenarios {
     stall  from ms  length        held  cause
         1        3    5 ms  50 B, 20 B  client holds a small write (line 5) for 2 ms from 3 ms, and server holds a small write (line 8) for 3 ms from 5 ms
 
-    A small write is held until the data before it is acknowledged. Send each
-    message in one write, or turn nagle off for the sender (TCP_NODELAY).
+    {small_write_advice}
 
     """
   expect_output("", text, stdout)
@@ -174,8 +168,7 @@ test "a run with no stall says how long each side held bytes" with scenarios {
     client read 25
     """
   stdout = """
-    A row shows what each end holds, and what's on the wire, after one millisecond.
-    => is data, and -> is an acknowledgment (ack). Search for STALL to find stalls.
+    {legend}
 
     ms  client |wire | server  what happens
      0     5 B |   =>|         client writes 15 B (line 5), sends 10 B, sends 5 B, writes 15 B (line 6), sends 10 B
