@@ -1,6 +1,6 @@
 // How the command ends when a script is wrong or can't finish, or its output is lost.
 import server/scenarios { CommandResult, run_command, start_command }
-import /src/main { with_script }
+import /src/main { legend, with_script }
 
 test "a script that can't be read or has a mistake exits with 2" with scenarios {
   with_script("latency 5\nclient write 0\n", () => {
@@ -40,11 +40,29 @@ test "a wrong value for tail is told its line and both values" with scenarios {
   })
 }
 
+test "a setting after a step is told to come before it" with scenarios {
+  with_script("client write 100\nserver ack-delay 40\nserver read 100\n", () => {
+    expect run_command("script") == CommandResult {
+      exit_code: 2,
+      stderr: "stalls: line 2: a setting lasts for the whole run, so it has to come before the first step\n",
+    }
+  })
+}
+
 test "a run that's too long to count exits with 2" with scenarios {
   with_script("client wait 9223372036854775807", () => {
     expect run_command("script") == CommandResult {
       exit_code: 2,
       stderr: "stalls: the run's bytes or milliseconds don't fit in 63 bits\n",
+    }
+  })
+}
+
+test "a joined write that's too large is blamed, and not the run" with scenarios {
+  with_script("client write 9223372036854775807\nclient write 1\n", () => {
+    expect run_command("--fix client-join script") == CommandResult {
+      exit_code: 2,
+      stderr: "stalls: line 1: the joined write doesn't fit in 63 bits\n",
     }
   })
 }
@@ -63,6 +81,29 @@ test "a script that can't finish gets its timeline, and exits with 1" with scena
     result = run_command("script")
     expect result.exit_code == 1 and result.stdout.contains("SUMMARY")
     expect result.stderr == "stalls: line 2: the server waits for bytes that are never written\n"
+  })
+}
+
+test "if neither side can finish, the summary has both, and the error the client" with scenarios {
+  stdout = """
+    {legend}
+
+    ms  client |wire | server  what happens
+     0         |   =>|         client writes 30 B (line 2), sends 30 B
+     1         |     | ack     server gets 30 B
+     2         |     | ack
+     3         |<-   |         server acks (timer)
+     4         |     |         client gets ack
+
+    SUMMARY
+    The client wrote 30 B (30 B delivered), and never finished: its read (line 4) is 5 B short.
+    The server wrote 0 B (0 B delivered), and never finished: its read (line 3) is 20 B short.
+    No stalls in a run of 5 ms.
+
+    """
+  stderr = "stalls: line 4: the client waits for bytes that are never written\n"
+  with_script("ack-delay 2\nclient write 30\nserver read 50\nclient read 5\n", () => {
+    expect run_command("script") == CommandResult { exit_code: 1, stdout, stderr }
   })
 }
 

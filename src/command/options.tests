@@ -83,6 +83,61 @@ test "the fix none changes nothing" with scenarios {
   expect_output(each("", "--fix none", "--fix none,none"), text, stdout)
 }
 
+test "if --fix is given twice, both lists count" with scenarios {
+  text = """
+    client write 100
+    client write 50
+    server read 150
+    server write 400
+    client read 400
+    """
+  stdout = """
+    {legend}
+
+    ms  client |wire | server  what happens
+     0    50 B |   =>|         client writes 100 B (line 1), sends 100 B, writes 50 B (line 2)
+     1    50 B |<-   |         server gets 100 B, acks (timer)
+     2         |   =>|         client gets ack, sends 50 B
+     3         |<=   |         server gets 50 B, reads 150 B (line 3), writes 400 B (line 4), sends 400 B, acks (with the data)
+     4         |   ->|         client gets ack, gets 400 B, reads 400 B (line 5), acks (timer)
+     5         |     |         server gets ack
+
+    SUMMARY
+    The client wrote 150 B (150 B delivered), and finished at 4 ms.
+    The server wrote 400 B (400 B delivered), and finished at 3 ms.
+    No stalls in a run of 6 ms.
+    The client held bytes for 2 ms, waiting on the wire. Try nagle off.
+
+    """
+  expect_output("--fix server-quickack --fix client-quickack", text, stdout)
+}
+
+test "if --side is given twice, the later one wins" with scenarios {
+  text = """
+    latency 20
+    ack-delay 40
+    client write 120
+    client write 800
+    server read 920
+    server wait 3
+    server write 200
+    server write 9000
+    client read 9200
+    """
+  stdout = """
+    fix                             stalls  stalled    done   saves  segments
+    none                                 2    80 ms  203 ms    0 ms        10
+    server-join                          1    40 ms  163 ms   40 ms         9
+    server-nodelay                       1    40 ms  123 ms   80 ms        10
+    server-quickack                      1    40 ms  163 ms   40 ms        10
+    server-nodelay,server-quickack       0     0 ms   83 ms  120 ms        10
+
+    Best: server-nodelay,server-quickack
+
+    """
+  expect_output("--compare --side client --side server", text, stdout)
+}
+
 test "a mistake in the options exits with 2, and prints only an error" with scenarios {
   known = "client-join, server-join, client-nodelay, server-nodelay, client-quickack, server-quickack, none"
   (options, message) = each(

@@ -66,6 +66,55 @@ test "with tail send, a small write still stalls" with scenarios {
   expect_output("", text, stdout)
 }
 
+test "a small write behind a waiting tail stalls only once the tail has gone" with scenarios {
+  text = """
+    segment 10
+    latency 2
+    ack-delay 3
+    tail send
+    client write 3
+    client write 25
+    client write 2
+    server read 30
+    """
+  stdout = """
+    {legend}
+
+    ms  client |wire | server  what happens
+     0     7 B |   =>|         client writes 3 B (line 5), sends 3 B, writes 25 B (line 6), sends 2 x 10 B, writes 2 B (line 7)
+     1     7 B |   =>|
+     2     7 B |<-   | ack     server gets 3 B, gets 2 x 10 B, acks (2nd segment)
+     3     7 B |<-   | ack
+     4     2 B |   =>| ack     client gets ack, sends 5 B
+     5     2 B |<- =>|         server acks (timer)
+     6     2 B |<-   | ack     # STALL 1, 3 ms: client holds a small write (line 7); server gets 5 B
+     7     2 B |     | ack     # stall 1, 2 of 3 ms; client gets ack
+     8     2 B |     | ack     # stall 1, 3 of 3 ms
+     9     2 B |<-   |         server acks (timer)
+    10     2 B |<-   |
+    11         |   =>|         client gets ack, sends 2 B
+    12         |   =>|
+    13         |     | ack     server gets 2 B, reads 30 B (line 8)
+    14         |     | ack
+    15         |     | ack
+    16         |<-   |         server acks (timer)
+    17         |<-   |
+    18         |     |         client gets ack
+
+    SUMMARY
+    The client wrote 30 B (30 B delivered), and finished at 0 ms.
+    The server wrote 0 B (0 B delivered), and finished at 13 ms.
+    1 stall took 3 ms of the run's 19 ms (15.8%).
+
+    stall  from ms  length  held  cause
+        1        6    3 ms   2 B  client holds a small write (line 7)
+
+    {small_write_advice}
+
+    """
+  expect_output("", text, stdout)
+}
+
 test "a comparison keeps tail send, and a joined write goes out whole" with scenarios {
   text = """
     latency 5

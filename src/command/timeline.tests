@@ -1,6 +1,6 @@
 // The timeline and its summary: where the stalls are, their causes, and a run that has none.
 import server/scenarios { run_command }
-import /src/main { expect_output, legend, small_write_advice, with_script }
+import /src/main { expect_output, legend, small_write_advice, tail_advice, with_script }
 
 test "a script's timeline is printed" with scenarios {
   with_script("client write 100\nclient write 50\n", () => {
@@ -9,6 +9,51 @@ test "a script's timeline is printed" with scenarios {
     expect result.stdout.contains("# STALL 1, 200 ms: client holds a small write (line 2)")
     expect result.stdout.contains("\n1 stall took 200 ms of the run's 405 ms (49.4%).\n")
   })
+}
+
+test "stalls of both kinds get both kinds of advice" with scenarios {
+  text = """
+    segment 10
+    ack-delay 2
+    client write 4
+    client write 3
+    server read 7
+    server write 32
+    client read 32
+    """
+  stdout = """
+    {legend}
+
+    ms  client |wire | server  what happens
+     0     3 B |   =>|         client writes 4 B (line 3), sends 4 B, writes 3 B (line 4)
+     1     3 B |     | ack     # STALL 1, 2 ms: client holds a small write (line 4); server gets 4 B
+     2     3 B |     | ack     # stall 1, 2 of 2 ms
+     3     3 B |<-   |         server acks (timer)
+     4         |   =>|         client gets ack, sends 3 B
+     5         |<=   | 2 B     server gets 3 B, reads 7 B (line 5), writes 32 B (line 6), sends 3 x 10 B, acks (with the data)
+     6     ack |   ->| 2 B     # STALL 2, 2 ms: server holds the tail of a write (line 6); client gets ack, gets 3 x 10 B, acks (2nd segment)
+     7     ack |     | 2 B     # stall 2, 2 of 2 ms; server gets ack
+     8         |   ->| 2 B     client acks (timer)
+     9         |<=   |         server gets ack, sends 2 B
+    10     ack |     |         client gets 2 B, reads 32 B (line 7)
+    11     ack |     |
+    12         |   ->|         client acks (timer)
+    13         |     |         server gets ack
+
+    SUMMARY
+    The client wrote 7 B (7 B delivered), and finished at 10 ms.
+    The server wrote 32 B (32 B delivered), and finished at 5 ms.
+    2 stalls took 4 ms of the run's 14 ms (28.6%).
+
+    stall  from ms  length  held  cause
+        1        1    2 ms   3 B  client holds a small write (line 4)
+        2        6    2 ms   2 B  server holds the tail of a write (line 6)
+
+    {small_write_advice}
+    {tail_advice}
+
+    """
+  expect_output("", text, stdout)
 }
 
 test "acknowledging the other side's stream doesn't hide a stall" with scenarios {
@@ -195,6 +240,23 @@ test "a run with no stall says how long each side held bytes" with scenarios {
     No stalls in a run of 17 ms.
     The client held bytes for 4 ms, waiting on the wire. Try nagle off.
     The server held bytes for 4 ms, waiting on the wire. Try nagle off.
+
+    """
+  expect_output("", text, stdout)
+}
+
+test "a script with no steps has one row" with scenarios {
+  text = "\u{feff}# settings, and no steps\r\nsegment 536\r\n\r\nclient nagle off # a comment\r\n"
+  stdout = """
+    {legend}
+
+    ms  client |wire | server  what happens
+     0         |     |
+
+    SUMMARY
+    The client wrote 0 B (0 B delivered), and finished at 0 ms.
+    The server wrote 0 B (0 B delivered), and finished at 0 ms.
+    No stalls in a run of 1 ms.
 
     """
   expect_output("", text, stdout)
