@@ -2,13 +2,27 @@
 import comparison
 import detector { Stall, find_stalls }
 import script { Side, parse }
-import simulator { Activity }
+import simulator { Activity, Run }
 import timeline
 import comparison/trial { Figures, Trial }
 import script/fix { Fix }
 import ./model { Host, Scenario }
 import ./model_comparison { Row }
 import ./model_output
+
+fn run_of(scenario: Scenario) -> Run { simulator.run(parse(scenario.script_text())) }
+
+fn stalls_of(scenario: Scenario) -> List<Stall> { find_stalls(run_of(scenario)) }
+
+fn lines_drawn(scenario: Scenario) -> List<Text> {
+  run = run_of(scenario)
+  var lines = List<Text>()
+  timeline.draw(run, find_stalls(run), line => lines.push(line))
+  lines
+}
+
+// The headings, and then the row of each millisecond.
+fn rows_in(lines: [Text]) -> List<Text> { lines.filter(line => line.has('|')) }
 
 fn segments_sent(activity: Activity) -> List<Int> {
   activity.events.flat_map(event => match event {
@@ -30,7 +44,7 @@ fn expect_same(activity: Activity, host: Host, peer: Host) {
 
 test "every millisecond of a run is as in the model" (scenario: Scenario) {
   history = scenario.play()
-  run = simulator.run(parse(scenario.script_text()))
+  run = run_of(scenario)
   expect run.length() == history.size
   for frame in run.frames {
     for [client, server] in history[frame.start..frame.end] {
@@ -47,7 +61,7 @@ test "every millisecond of a run is as in the model" (scenario: Scenario) {
 }
 
 test "the recorded arrivals hold each written byte once, in order" (scenario: Scenario) {
-  run = simulator.run(parse(scenario.script_text()))
+  run = run_of(scenario)
   side = each(Side.all)
   var written = List<Int>(), arrived = List<Int>()
   for frame in run.frames {
@@ -72,7 +86,7 @@ test "with nagle on, no two short segments are ever unacknowledged" (generated: 
   for edit party in scenario.parties { party.nagle = true }
   side = each(Side.all)
   var ends = List<Int>()
-  for frame in simulator.run(parse(scenario.script_text())).frames {
+  for frame in run_of(scenario).frames {
     for event in frame.activity(side).events {
       if event is :sent(burst) and burst.size < scenario.segment_size { ends.push(burst.end) }
     }
@@ -92,7 +106,7 @@ test "with nagle off, the tail setting makes no difference" (generated: Scenario
 }
 
 test "the stalls are the model's stalled milliseconds" (scenario: Scenario) {
-  stalls = find_stalls(simulator.run(parse(scenario.script_text())))
+  stalls = stalls_of(scenario)
   for now, hosts in scenario.play() {
     covering = stalls.count(stall => stall.start <= now < stall.end)
     expect covering == if model.is_stalled(hosts) { 1 } else { 0 }
@@ -101,18 +115,22 @@ test "the stalls are the model's stalled milliseconds" (scenario: Scenario) {
 
 test "no data is sent in a stall" (scenario: Scenario) {
   history = scenario.play()
-  for stall in find_stalls(simulator.run(parse(scenario.script_text()))) {
+  for stall in stalls_of(scenario) {
     for hosts in history[stall.start..stall.end] {
       expect hosts.all(host => host.sent_now.all(size => size == 0))
     }
   }
 }
 
+fn bytes_written(lines: [Str], side: Side) -> Int {
+  lines.filter_map(line => line.strip_prefix("{side.name} write ")?.to_int()).sum()
+}
+
 test "a stall's causes are the writes that were stuck during it" (scenario: Scenario) {
   text = scenario.script_text()
   history = scenario.play()
   index = each(0, 1)
-  for stall in find_stalls(simulator.run(parse(text))) {
+  for stall in stalls_of(scenario) {
     cause = stall.causes.first_where(one => one.sender.name == model.names[index])
     last_stuck = history[stall.start..stall.end].last_where(
       hosts => hosts[index].is_stuck_on(hosts[1 - index])
@@ -129,15 +147,12 @@ test "a stall's causes are the writes that were stuck during it" (scenario: Scen
   }
 }
 
-fn bytes_written(lines: [Str], side: Side) -> Int {
-  lines.filter_map(line => line.strip_prefix("{side.name} write ")?.to_int()).sum()
-}
-
-fn lines_drawn(scenario: Scenario) -> List<Text> {
-  run = simulator.run(parse(scenario.script_text()))
-  var lines = List<Text>()
-  timeline.draw(run, find_stalls(run), line => lines.push(line))
-  lines
+test "no cause outlasts the acknowledgment delay that it waits on" (scenario: Scenario) {
+  script = parse(scenario.script_text())
+  for stall in find_stalls(simulator.run(script)) {
+    expect stall.causes.all(cause => cause.length() <= script.plan(cause.sender.peer()).ack_delay)
+    expect stall.length() <= stall.causes.sum(cause => cause.length())
+  }
 }
 
 // The milliseconds that a cause gives in its text, or else those of its stall.
@@ -150,8 +165,8 @@ fn time_given(cause_text: Str, stall: Stall) -> (Int, Int) {
 
 test "a cause is true for exactly the time that its row gives" (scenario: Scenario) {
   history = scenario.play()
-  rows = lines_drawn(scenario).filter(line => line.has('|'))[1..]
-  for stall in find_stalls(simulator.run(parse(scenario.script_text()))) {
+  rows = rows_in(lines_drawn(scenario))[1..]
+  for stall in stalls_of(scenario) {
     (mark, _) = rows[stall.start].cut(';')
     (_, some(causes)) = mark.cut(':') else panic("a stall's first row has no causes")
     for cause in causes.split_text(", and ") {
@@ -169,7 +184,7 @@ test "a cause is true for exactly the time that its row gives" (scenario: Scenar
 }
 
 fn expect_models_rows(scenario: Scenario) {
-  rows = lines_drawn(scenario).filter(line => line.has('|'))
+  rows = rows_in(lines_drawn(scenario))
   expected = model_output.rows(scenario.play())
   expect rows.size == expected.size
   for index, row in rows { expect row == expected[index] }
@@ -198,7 +213,7 @@ fn expect_models_summary(scenario: Scenario) {
 test "the summary has the model's figures" (scenario: Scenario) { expect_models_summary(scenario) }
 
 test "the timeline has a row for each millisecond, marked if it's stalled" (scenario: Scenario) {
-  rows = lines_drawn(scenario).filter(line => line.has('|'))[1..]
+  rows = rows_in(lines_drawn(scenario))[1..]
   stalled = scenario.play().map(model.is_stalled)
   expect rows.size == stalled.size
   for now, row in rows {
@@ -210,14 +225,6 @@ test "the timeline has a row for each millisecond, marked if it's stalled" (scen
       length = stalled[now..].find(false) else panic("a run can't end in a stall")
       expect row.contains(", {length} ms: ")
     }
-  }
-}
-
-test "no cause outlasts the acknowledgment delay that it waits on" (scenario: Scenario) {
-  script = parse(scenario.script_text())
-  for stall in find_stalls(simulator.run(script)) {
-    expect stall.causes.all(cause => cause.length() <= script.plan(cause.sender.peer()).ack_delay)
-    expect stall.length() <= stall.causes.sum(cause => cause.length())
   }
 }
 
