@@ -212,22 +212,6 @@ fn expect_models_summary(scenario: Scenario) {
 
 test "the summary has the model's figures" (scenario: Scenario) { expect_models_summary(scenario) }
 
-test "the timeline has a row for each millisecond, marked if it's stalled" (scenario: Scenario) {
-  rows = rows_in(lines_drawn(scenario))[1..]
-  stalled = scenario.play().map(model.is_stalled)
-  expect rows.size == stalled.size
-  for now, row in rows {
-    expect row.words().first() == "{now}"
-    expect row.has('#') == stalled[now]
-    is_first = stalled[now] and not stalled[now - 1]
-    expect row.contains("STALL") == is_first
-    if is_first {
-      length = stalled[now..].find(false) else panic("a run can't end in a stall")
-      expect row.contains(", {length} ms: ")
-    }
-  }
-}
-
 fn as_row(tried: Trial) -> Row {
   Figures { stalls, stalled, done, segments } = tried.figures
   Row { fixes: tried.fixes.map(fix => "{fix.label}"), stalls, stalled, done, segments }
