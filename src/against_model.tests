@@ -22,7 +22,13 @@ fn lines_drawn(scenario: Scenario) -> List<Text> {
 }
 
 // The headings, and then the row of each millisecond.
-fn rows_in(lines: [Text]) -> List<Text> { lines.filter(line => line.has('|')) }
+fn rows_in(lines: [Text]) -> [Text] {
+  first = lines.find_where(is_row) else panic("the timeline has no rows")
+  last = lines.find_last_where(is_row) else panic("the timeline has no rows")
+  lines[first..last + 1]
+}
+
+fn is_row(line: Text) -> Bool { line.has('|') }
 
 fn segments_sent(activity: Activity) -> List<Int> {
   activity.events.flat_map(event => match event {
@@ -165,7 +171,8 @@ fn time_given(cause_text: Str, stall: Stall) -> (Int, Int) {
 
 test "a cause is true for exactly the time that its row gives" (scenario: Scenario) {
   history = scenario.play()
-  rows = rows_in(lines_drawn(scenario))[1..]
+  lines = lines_drawn(scenario)
+  rows = rows_in(lines)[1..]
   for stall in stalls_of(scenario) {
     (mark, _) = rows[stall.start].cut(';')
     (_, some(causes)) = mark.cut(':') else panic("a stall's first row has no causes")
@@ -183,22 +190,23 @@ test "a cause is true for exactly the time that its row gives" (scenario: Scenar
   }
 }
 
-fn expect_models_rows(scenario: Scenario) {
-  rows = rows_in(lines_drawn(scenario))
-  expected = model_output.rows(scenario.play())
+// This and `expect_models_summary` also check what the whole command prints.
+pub fn expect_models_rows(lines: [Text], history: [[Host; 2]]) {
+  rows = rows_in(lines)
+  expected = model_output.rows(history)
   expect rows.size == expected.size
   for index, row in rows { expect row == expected[index] }
 }
 
 test "each row has the model's holdings, wire, mark and events" (scenario: Scenario) {
-  expect_models_rows(scenario)
+  expect_models_rows(lines_drawn(scenario), scenario.play())
 }
 
-fn expect_models_summary(scenario: Scenario) {
-  lines = lines_drawn(scenario).map(line => line.words().list().join(" "))
+pub fn expect_models_summary(lines: [Text], scenario: Scenario, history: [[Host; 2]]) {
   start = lines.find("SUMMARY") else panic("the timeline has no summary")
-  summary = lines[start..].filter(line => not line.is_empty())
-  expected = model_output.summary(scenario, scenario.play())
+  summary =
+    lines[start..].map(line => line.words().list().join(" ")).filter(line => not line.is_empty())
+  expected = model_output.summary(scenario, history)
   expect summary.first_items(expected.size) == expected
 
   // The rest is two lines of advice for each pattern that the model found.
@@ -210,7 +218,9 @@ fn expect_models_summary(scenario: Scenario) {
   expect advice.size == 2 * [has_small_write, has_tail].count(is_found => is_found)
 }
 
-test "the summary has the model's figures" (scenario: Scenario) { expect_models_summary(scenario) }
+test "the summary has the model's figures" (scenario: Scenario) {
+  expect_models_summary(lines_drawn(scenario), scenario, scenario.play())
+}
 
 fn as_row(tried: Trial) -> Row {
   Figures { stalls, stalled, done, segments } = tried.figures

@@ -1,5 +1,6 @@
 // These tests give the same generated script to the whole command and to the plain model.
 import server/scenarios { run_command }
+import /src/against_model { expect_models_rows, expect_models_summary }
 import /src/main { expect_output, with_script }
 import /src/model { Host, Scenario }
 import /src/model_comparison
@@ -15,27 +16,25 @@ fn expected_error(scenario: Scenario, history: [[Host; 2]]) -> Text {
   errors.first() else ""
 }
 
-fn expect_models_ending(scenario: Scenario, fixes: [Text]) {
+fn expect_models_answer(scenario: Scenario, fixes: [Text]) {
   history = scenario.play(fixes)
   error = expected_error(scenario, history)
   with_script(scenario.script_text(), () => {
     result = run_command(if fixes.is_empty() { "script" } else { "--fix {fixes.join(",")} script" })
-    expect result.stdout.contains(model_output.rows(history).join("\n"))
-    expect result.stdout.words()
-      .list()
-      .join(" ")
-      .contains(model_output.summary(scenario, history).join(" "))
+    lines: List<Text> = result.stdout.split('\n').map(line => "{line}")
+    expect_models_rows(lines, history)
+    expect_models_summary(lines, scenario, history)
     expect result.exit_code == if error.is_empty() { 0 } else { 1 }
     expect result.stderr == error
   })
 }
 
 test "the command ends as the model does" (scenario: Scenario) with scenarios {
-  expect_models_ending(scenario, [])
+  expect_models_answer(scenario, [])
 }
 
 test "a fixed run is as in the model" (scenario: Scenario, is_chosen: [Bool; 6]) with scenarios {
-  expect_models_ending(scenario, model.chosen_fixes(is_chosen).reversed())
+  expect_models_answer(scenario, model.chosen_fixes(is_chosen).reversed())
 }
 
 test "a comparison is printed as in the model" (generated: Scenario) with scenarios {
