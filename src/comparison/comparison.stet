@@ -1,7 +1,7 @@
 // Tries the fixes on a script, and finds the smallest set of them that leaves no stall.
 pub module
 
-import detector { is_mutual_wait }
+import detector { is_stalled_spec }
 import script { Script, Side }
 import simulator { EndlessRead }
 import script/fix { Fix, JoinTooLarge }
@@ -49,7 +49,7 @@ pub fn compare(script: Script, side: Side? = none) -> Comparison
   // Running the best leaves no side stuck.
   claim if succeeds {
     run = simulator.run(fix.apply(script, result.best.fixes))
-    every frame in run.frames { not is_mutual_wait(run, frame) }
+    every frame in run.frames { not is_stalled_spec(run, frame) }
   }
 
   // No smaller set leaves no stall, and none of the same size does better.

@@ -1,4 +1,6 @@
-// Finds the stalls in a run, and the write that's stuck in each.
+// Finds the stalls in a run, and the write that's stuck in each. A side is stuck, and a frame is
+// stalled if either side is. `is_stuck_spec` and `is_stalled_spec` define those words for the
+// claims, and `is_stuck` and `is_stalled` are proved to agree with them.
 pub module
 
 part proofs/causes
@@ -7,7 +9,6 @@ import script { NonNegative, Side }
 import simulator { Account, Frame, Run, follows, nothing_may_go }
 import simulator/endpoint { Write, are_end_to_end, end_of_writes }
 import simulator/event { has_send }
-import simulator/flow { Progress, Rules }
 
 pub type Pattern =
   | small_write    // it's shorter than a segment, though its start may have filled an earlier one
@@ -37,15 +38,6 @@ pub spec fn are_in_order(stalls: [Stall]) -> Bool {
   }
 }
 
-// The sender has bytes that it may not send until its last segment is acknowledged. The receiver
-// has that segment, and may not send the acknowledgment yet.
-spec fn waits_both_ways(rules: Rules, progress: Progress, frame_end: Int) -> Bool {
-  progress.written > progress.sent
-    and progress.delivered == progress.sent
-    and progress.ack_sent < progress.delivered
-    and nothing_may_go(rules, progress, frame_end)
-}
-
 // With `tail send`, the first held byte is from a write of a segment or more, so it doesn't wait
 // for the last segment to be acknowledged.
 spec fn holds_whole_write(account: Account, sent: Int) -> Bool {
@@ -54,14 +46,21 @@ spec fn holds_whole_write(account: Account, sent: Int) -> Bool {
   }
 }
 
-spec fn is_waiting(run: Run, frame: Frame, sender: Side) -> Bool {
-  waits_both_ways(run.account(sender).rules, frame.activity(sender).progress, frame.end)
-    and not holds_whole_write(run.account(sender), frame.activity(sender).progress.sent)
+// The sender has bytes that it may not send until its last segment is acknowledged. The receiver
+// has that segment, and may not send the acknowledgment yet.
+spec fn is_stuck_spec(run: Run, frame: Frame, sender: Side) -> Bool {
+  account = run.account(sender)
+  progress = frame.activity(sender).progress
+  progress.written > progress.sent
+    and progress.delivered == progress.sent
+    and progress.ack_sent < progress.delivered
+    and nothing_may_go(account.rules, progress, frame.end)
+    and not holds_whole_write(account, progress.sent)
 }
 
 // Either side is stuck, whatever other acknowledgments are sent.
-pub spec fn is_mutual_wait(run: Run, frame: Frame) -> Bool {
-  is_waiting(run, frame, :client) or is_waiting(run, frame, :server)
+pub spec fn is_stalled_spec(run: Run, frame: Frame) -> Bool {
+  is_stuck_spec(run, frame, :client) or is_stuck_spec(run, frame, :server)
 }
 
 spec fn sends_data(frame: Frame) -> Bool {
@@ -72,7 +71,7 @@ spec fn sends_data(frame: Frame) -> Bool {
 // that line. A write is small if it's shorter than a segment.
 spec fn is_true_of(run: Run, frame: Frame, cause: Cause) -> Bool {
   progress = frame.activity(cause.sender).progress
-  is_waiting(run, frame, cause.sender) and any write in run.account(cause.sender).writes {
+  is_stuck_spec(run, frame, cause.sender) and any write in run.account(cause.sender).writes {
     write.line == cause.line
       and write.start <= progress.sent < write.end
       and (cause.pattern is :small_write)
@@ -87,7 +86,7 @@ spec fn has_right_time(run: Run, start: Int, end: Int, cause: Cause) -> Bool {
     if frame.start < cause.end and cause.start < frame.end {
       cause.start <= frame.start and frame.end <= cause.end and is_true_of(run, frame, cause)
     } else if frame.start < end and start < frame.end {
-      not is_waiting(run, frame, cause.sender)
+      not is_stuck_spec(run, frame, cause.sender)
     }
   }
 }
@@ -109,26 +108,26 @@ spec fn blames_once(causes: [Cause], sender: Side) -> Bool {
   causes.count(cause => cause.sender == sender) == 1
 }
 
-spec fn blames_all_who_wait(run: Run, frame: Frame, causes: [Cause]) -> Bool {
-  (if is_waiting(run, frame, :client) { blames_once(causes, :client) })
-    and (if is_waiting(run, frame, :server) { blames_once(causes, :server) })
+spec fn blames_all_who_are_stuck(run: Run, frame: Frame, causes: [Cause]) -> Bool {
+  (if is_stuck_spec(run, frame, :client) { blames_once(causes, :client) })
+    and (if is_stuck_spec(run, frame, :server) { blames_once(causes, :server) })
 }
 
 pub fn find_stalls(run: Run) -> List<Stall> {
   claim never panics
 
-  // Every millisecond of a stall is a mutual wait, and no data is sent in it.
+  // A side is stuck in every millisecond of a stall, and no data is sent in it.
   claim every stall in result {
     every frame in run.frames {
       if frame.start < stall.end and stall.start < frame.end {
-        is_mutual_wait(run, frame) and not sends_data(frame)
+        is_stalled_spec(run, frame) and not sends_data(frame)
       }
     }
   }
 
-  // Every mutual wait is in a stall.
+  // Every millisecond in which a side is stuck is in a stall.
   claim every frame in run.frames {
-    if is_mutual_wait(run, frame) {
+    if is_stalled_spec(run, frame) {
       any stall in result { stall.start <= frame.start and frame.end <= stall.end }
     }
   }
@@ -164,7 +163,7 @@ pub fn find_stalls(run: Run) -> List<Stall> {
   claim every stall in result {
     every frame in run.frames {
       if frame.start < stall.end and stall.start < frame.end {
-        blames_all_who_wait(run, frame, stall.causes)
+        blames_all_who_are_stuck(run, frame, stall.causes)
       }
     }
   }
@@ -181,19 +180,29 @@ pub fn find_stalls(run: Run) -> List<Stall> {
     if not is_stalled(run, frame) { continue }
 
     if stalls.last() is some(last) and last.end == frame.start {
-      longer = Stall { ..last, end: frame.end, causes: causes_in(run, frame, last.causes) }
+      longer = Stall {
+        ..last,
+        end: frame.end,
+        causes: carry_causes_forward(run, frame, last.causes),
+      }
+
       proof stall_grows(run, at, last, longer)
       stalls.pop()
       stalls.push(longer)
     } else {
-      stall = Stall { start: frame.start, end: frame.end, causes: causes_in(run, frame, []) }
+      stall = Stall {
+        start: frame.start,
+        end: frame.end,
+        causes: carry_causes_forward(run, frame, []),
+      }
+
       proof stall_starts(run, at, stall)
       stalls.push(stall)
     }
   }
 
   prove every frame in run.frames {
-    if is_mutual_wait(run, frame) { not sends_data(frame) }
+    if is_stalled_spec(run, frame) { not sends_data(frame) }
   }
 
   prove every stall in stalls { meets_cause_claims(run, stall) } by { causes_are_right(run, stall) }
@@ -202,7 +211,7 @@ pub fn find_stalls(run: Run) -> List<Stall> {
 
 fn is_stalled(run: Run, frame: Frame) -> Bool {
   proved require run.frames.has(frame)
-  claim result == is_mutual_wait(run, frame)
+  claim result == is_stalled_spec(run, frame)
 
   is_stuck(run, frame, :client) or is_stuck(run, frame, :server)
 }
@@ -210,7 +219,7 @@ fn is_stalled(run: Run, frame: Frame) -> Bool {
 // An end never holds what it may send, so it's enough to look at what's held.
 fn is_stuck(run: Run, frame: Frame, sender: Side) -> Bool {
   proved require run.frames.has(frame)
-  claim result == is_waiting(run, frame, sender)
+  claim result == is_stuck_spec(run, frame, sender)
 
   progress = frame.activity(sender).progress
   if progress.held_bytes() == 0 or progress.has_data_in_flight() or not progress.holds_ack() {
@@ -226,19 +235,20 @@ fn is_stuck(run: Run, frame: Frame, sender: Side) -> Bool {
 }
 
 // A stall's causes as of this frame, given those of its earlier frames.
-fn causes_in(run: Run, frame: Frame, earlier: [Cause]) -> List<Cause> {
+fn carry_causes_forward(run: Run, frame: Frame, earlier: [Cause]) -> List<Cause> {
   proved require run.frames.has(frame) and every cause in earlier { cause.end <= frame.start }
   claim are_next_causes(run, frame, earlier, result)
   claim every cause in result { cause.end <= frame.end }
 
   var causes = List<Cause>()
-  if cause_of(run, frame, :client, earlier) is some(cause) { causes.push(cause) }
-  if cause_of(run, frame, :server, earlier) is some(cause) { causes.push(cause) }
+  if carry_cause_forward(run, frame, :client, earlier) is some(cause) { causes.push(cause) }
+  if carry_cause_forward(run, frame, :server, earlier) is some(cause) { causes.push(cause) }
   causes
 }
 
-// A sender that's no longer stuck keeps its cause, since the other may carry the stall on.
-fn cause_of(run: Run, frame: Frame, sender: Side, earlier: [Cause]) -> Cause? {
+// Starts or lengthens the sender's cause if it's stuck in this frame. Otherwise it keeps any cause
+// that it had, since the other side may carry the stall on.
+fn carry_cause_forward(run: Run, frame: Frame, sender: Side, earlier: [Cause]) -> Cause? {
   proved require run.frames.has(frame) and every cause in earlier { cause.end <= frame.start }
   claim carries_on(run, frame, sender, cause_for(earlier, sender), result)
 

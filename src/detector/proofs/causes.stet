@@ -9,7 +9,7 @@ spec fn cause_for(causes: [Cause], sender: Side) -> Cause? {
 // What one more frame of a stall does to the sender's cause.
 spec fn carries_on(run: Run, frame: Frame, sender: Side, before: Cause?, after: Cause?) -> Bool {
   progress = frame.activity(sender).progress
-  if is_waiting(run, frame, sender) {
+  if is_stuck_spec(run, frame, sender) {
     after is some(cause)
       and cause.sender == sender
       and is_true_of(run, frame, cause)
@@ -41,7 +41,7 @@ spec fn is_senders_cause(run: Run, start: Int, end: Int, sender: Side, found: Ca
       }
   } else {
     every frame in run.frames {
-      if frame.start < end and start < frame.end { not is_waiting(run, frame, sender) }
+      if frame.start < end and start < frame.end { not is_stuck_spec(run, frame, sender) }
     }
   }
 }
@@ -55,7 +55,7 @@ spec fn has_right_causes(run: Run, stall: Stall) -> Bool {
 }
 
 proof fn sends_nothing(run: Run, at: Int, sender: Side) {
-  require 1 <= at < run.frames.size and is_mutual_wait(run, run.frames[at])
+  require 1 <= at < run.frames.size and is_stalled_spec(run, run.frames[at])
   claim run.frames[at].activity(sender).progress.sent
     == run.frames[at - 1].activity(sender).progress.sent
 
@@ -64,7 +64,7 @@ proof fn sends_nothing(run: Run, at: Int, sender: Side) {
 }
 
 proof fn cause_grows(run: Run, at: Int, sender: Side, before: Stall, after: Cause?) {
-  require 1 <= at < run.frames.size and is_mutual_wait(run, run.frames[at])
+  require 1 <= at < run.frames.size and is_stalled_spec(run, run.frames[at])
   require has_right_causes(run, before) and before.end == run.frames[at].start
   require carries_on(run, run.frames[at], sender, cause_for(before.causes, sender), after)
   claim is_senders_cause(run, before.start, run.frames[at].end, sender, after)
@@ -80,7 +80,7 @@ proof fn cause_grows(run: Run, at: Int, sender: Side, before: Stall, after: Caus
   }
 
   if cause_for(before.causes, sender) is some(was) and after is some(cause) {
-    if is_waiting(run, frame, sender) {
+    if is_stuck_spec(run, frame, sender) {
       prove was.end == frame.start
       prove is_true_of(run, previous, was)
       writes_are_apart(run.account(sender).writes, run.account(sender).writes.size)
@@ -92,14 +92,14 @@ proof fn cause_grows(run: Run, at: Int, sender: Side, before: Stall, after: Caus
 }
 
 proof fn stall_starts(run: Run, at: Int, stall: Stall) {
-  require 0 <= at < run.frames.size and is_mutual_wait(run, run.frames[at])
+  require 0 <= at < run.frames.size and is_stalled_spec(run, run.frames[at])
   require stall.start == run.frames[at].start and stall.end == run.frames[at].end
   require are_next_causes(run, run.frames[at], [], stall.causes)
   claim has_right_causes(run, stall)
 }
 
 proof fn stall_grows(run: Run, at: Int, before: Stall, after: Stall) {
-  require 1 <= at < run.frames.size and is_mutual_wait(run, run.frames[at])
+  require 1 <= at < run.frames.size and is_stalled_spec(run, run.frames[at])
   require has_right_causes(run, before) and before.end == run.frames[at].start
   require after.start == before.start and after.end == run.frames[at].end
   require are_next_causes(run, run.frames[at], before.causes, after.causes)
@@ -122,7 +122,7 @@ spec fn meets_cause_claims(run: Run, stall: Stall) -> Bool {
     })
     and every frame in run.frames {
       if frame.start < stall.end and stall.start < frame.end {
-        blames_all_who_wait(run, frame, stall.causes)
+        blames_all_who_are_stuck(run, frame, stall.causes)
       }
     }
 }
