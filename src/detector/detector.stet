@@ -7,8 +7,8 @@ part proofs/causes
 
 import script { NonNegative, Side }
 import simulator { Account, Frame, Run, follows, nothing_may_go }
-import simulator/endpoint { Write, are_end_to_end, end_of_writes }
 import simulator/event { has_send }
+import simulator/write { write_with, writes_are_apart }
 
 pub type Pattern =
   | small_write    // it's shorter than a segment, though its start may have filled an earlier one
@@ -266,25 +266,4 @@ fn carry_cause_forward(run: Run, frame: Frame, sender: Side, earlier: [Cause]) -
     start: so_far?.start else frame.start,
     end: frame.end,
   }
-}
-
-// The write that has the byte at that offset.
-fn write_with(writes: [Write], offset: NonNegative) -> Write {
-  proved require are_end_to_end(writes) and offset < end_of_writes(writes, writes.size)
-  claim writes.has(result) and result.start <= offset < result.end
-  claim every other in writes {
-    if other.start <= offset < other.end { other == result }
-  }
-
-  proof writes_are_apart(writes, writes.size)
-  writes[writes.partition_point(made => made.end <= offset)]
-}
-
-proof fn writes_are_apart(writes: [Write], count: Int) {
-  require are_end_to_end(writes) and 0 <= count <= writes.size
-  claim every j in 0..count {
-    every i in 0..j { writes[i].end <= writes[j].start }
-  }
-
-  if count > 0 { writes_are_apart(writes, count - 1) }
 }

@@ -6,23 +6,7 @@ import ./event {
   AckReason, Event, arrivals_in, explains_receiver, explains_sender, has_send, sends_in, writes_in,
 }
 import ./flow { Flow, Rules, TooLarge, sooner }
-
-// A write that the program made, which holds the bytes `start..end` of its stream.
-pub data Write { line: Int, start: NonNegative, end: NonNegative } where start < end
-
-pub spec fn lines_and_sizes(writes: [Write]) -> [(Int, Int)] {
-  writes.map(write => (write.line, write.end - write.start))
-}
-
-// The offset that follows the first `count` writes.
-pub spec fn end_of_writes(writes: [Write], count: Int) -> Int {
-  if 1 <= count <= writes.size { writes[count - 1].end } else { 0 }
-}
-
-// Each write takes up the stream where the one before it stopped.
-pub spec fn are_end_to_end(writes: [Write]) -> Bool {
-  every i, write in writes { write.start == end_of_writes(writes, i) }
-}
+import ./write { Write, are_end_to_end, end_of_writes, lines_and_sizes }
 
 spec fn is_to_go_whole(write: Write, rules: Rules) -> Bool {
   rules.tail is :send and write.end - write.start >= rules.segment_size

@@ -4,14 +4,13 @@ pub module
 part proofs/record
 
 import script { NonNegative, Plan, Script, Side, Step, bytes_to_write, planned_writes }
-import ./endpoint {
-  Endpoint, Outcome, Write, are_end_to_end, end_of_writes, is_right_outcome, lines_and_sizes,
-}
+import ./endpoint { Endpoint, Outcome, is_right_outcome }
 import ./event {
   Event, arrivals_in, bytes_written, explains_receiver, explains_sender, has_send, sends_in,
   writes_in,
 }
 import ./flow { Flow, Progress, Rules, TooLarge, end_of, is_full_or_one_short, sooner }
+import ./write { Write, are_end_to_end, end_of_writes, lines_and_sizes }
 
 // What one end did in a frame, and how that left the stream that it sends.
 pub data Activity { events: List<Event> = [], progress: Progress }
