@@ -32,7 +32,7 @@ fn is_row(line: Text) -> Bool { line.has('|') }
 
 fn segments_sent(activity: Activity) -> List<Int> {
   activity.events.flat_map(event => match event {
-    :sent(burst) => List.filled(burst.segments(), Int(burst.size))
+    :sent(burst) => List.filled(burst.segments(), Int(burst.segment_size))
     else => List<Int>()
   })
 }
@@ -94,7 +94,9 @@ test "with nagle on, no two short segments are ever unacknowledged" (generated: 
   var ends = List<Int>()
   for frame in run_of(scenario).frames {
     for event in frame.activity(side).events {
-      if event is :sent(burst) and burst.size < scenario.segment_size { ends.push(burst.end) }
+      if event is :sent(burst) and burst.segment_size < scenario.segment_size {
+        ends.push(burst.end)
+      }
     }
 
     expect ends.count(end => end > frame.activity(side).progress.acked) <= 1

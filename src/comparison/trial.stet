@@ -38,7 +38,7 @@ spec fn is_done_at(run: Run, done: Int) -> Bool {
 }
 
 spec fn segment_count(events: [Event]) -> Int {
-  sends_in(events).sum(burst => (burst.end - burst.start) / burst.size)
+  sends_in(events).sum(burst => (burst.end - burst.start) / burst.segment_size)
 }
 
 pub fn try_fixes(script: Script, fixes: [Fix]) -> Trial

@@ -25,7 +25,7 @@ spec fn has_sent_whole_writes(flow: Flow, writes: [Write]) -> Bool {
     if is_to_go_whole(write, flow.rules) { write.end <= flow.progress.sent }
   })
     or any burst in flow.bursts {
-      burst.size < flow.rules.segment_size and burst.end > flow.progress.acked
+      burst.segment_size < flow.rules.segment_size and burst.end > flow.progress.acked
     }
 }
 

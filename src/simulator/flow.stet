@@ -37,10 +37,14 @@ pub fn Rules.lets_ack_go(self, progress: Progress, now: NonNegative) -> Bool {
 
 // Segments of one size that were sent together, with the bytes `start..end`. Keeping them as one
 // value makes a write of any size cost the same.
-pub data Burst { sent_at: NonNegative, start: NonNegative, end: NonNegative, size: Positive }
-  where size <= end - start
+pub data Burst {
+  sent_at: NonNegative,
+  start: NonNegative,
+  end: NonNegative,
+  segment_size: Positive,
+} where segment_size <= end - start
 
-pub fn Burst.segments(self) -> Int { (@end - @start) / @size }
+pub fn Burst.segments(self) -> Int { (@end - @start) / @segment_size }
 
 data Ack { sent_at: NonNegative, through: NonNegative }
 
@@ -55,10 +59,10 @@ pub spec fn end_of(bursts: [Burst], count: Int) -> Int {
 // The burst is a whole number of full segments, or else a single short one.
 pub spec fn is_full_or_one_short(burst: Burst, rules: Rules) -> Bool {
   bytes = burst.end - burst.start
-  if burst.size == rules.segment_size {
-    bytes % burst.size == 0
+  if burst.segment_size == rules.segment_size {
+    bytes % burst.segment_size == 0
   } else {
-    bytes == burst.size < rules.segment_size
+    bytes == burst.segment_size < rules.segment_size
   }
 }
 
@@ -95,15 +99,16 @@ pub type Flow {
   // While small writes are held back, at most one short segment is unacknowledged.
   claim every burst in @bursts { is_full_or_one_short(burst, @rules) }
   claim if @rules.nagle {
-    @bursts.count(burst => burst.size < @rules.segment_size and burst.end > @progress.acked) <= 1
+    @bursts.count(burst => burst.segment_size < @rules.segment_size and burst.end > @progress.acked)
+      <= 1
   }
 
   // The end of the latest short segment tells whether any is unacknowledged.
   claim every burst in @bursts {
-    if burst.size < @rules.segment_size { burst.end <= @short_segment_end }
+    if burst.segment_size < @rules.segment_size { burst.end <= @short_segment_end }
   }
   claim @short_segment_end == 0 or any burst in @bursts {
-    burst.size < @rules.segment_size and burst.end == @short_segment_end
+    burst.segment_size < @rules.segment_size and burst.end == @short_segment_end
   }
   claim @whole_write_end <= @progress.written
 
@@ -140,17 +145,17 @@ internal fn Flow.sendable_bytes(self) -> Int {
 pub fn Flow.send(edit self, now: NonNegative) -> Burst? {
   // Small writes are still held back. The only short segment that may leave while earlier data is
   // unacknowledged is one that ends a write which goes out whole.
-  claim if result is some(burst) and @rules.nagle and burst.size < @rules.segment_size {
+  claim if result is some(burst) and @rules.nagle and burst.segment_size < @rules.segment_size {
     burst.start == @progress.acked or burst.end == @whole_write_end
   }
 
   bytes = @sendable_bytes()
   if bytes == 0 { return none }
-  size = min(bytes, @rules.segment_size)
-  burst = Burst { sent_at: now, start: @progress.sent, end: @progress.sent + bytes, size }
+  segment_size = min(bytes, @rules.segment_size)
+  burst = Burst { sent_at: now, start: @progress.sent, end: @progress.sent + bytes, segment_size }
   @bursts.push(burst)
   @progress.sent = burst.end
-  if size < @rules.segment_size { @short_segment_end = burst.end }
+  if segment_size < @rules.segment_size { @short_segment_end = burst.end }
   burst
 }
 
@@ -170,7 +175,7 @@ pub fn Flow.deliver(edit self, now: NonNegative) -> Burst? {
   @bursts_arrived += 1
   @progress.delivered = burst.end
   @progress.ack_held_since = now
-  @acknowledge_through(if is_paired { burst.end } else { burst.end - burst.size }, now)
+  @acknowledge_through(if is_paired { burst.end } else { burst.end - burst.segment_size }, now)
   burst
 }
 

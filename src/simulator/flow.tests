@@ -3,7 +3,7 @@ const usual = Rules { segment_size: 100, latency: 5, nagle: true, tail: :hold, a
 test "a short write goes at once if nothing is unacknowledged, and the next waits for that" {
   var flow = Flow(usual)
   flow.write(30)
-  expect flow.send(0) == Burst { sent_at: 0, start: 0, end: 30, size: 30 }
+  expect flow.send(0) == Burst { sent_at: 0, start: 0, end: 30, segment_size: 30 }
   flow.write(20)
   flow.write(10)
   expect flow.send(0) is none
@@ -14,13 +14,13 @@ test "a short write goes at once if nothing is unacknowledged, and the next wait
   flow.acknowledge(205)
   expect not flow.take_ack(209) and flow.send(209) is none
   expect flow.take_ack(210)
-  expect flow.send(210) == Burst { sent_at: 210, start: 30, end: 60, size: 30 }
+  expect flow.send(210) == Burst { sent_at: 210, start: 30, end: 60, segment_size: 30 }
 }
 
 test "full segments are never held, and a tail only under Nagle's rule" (nagle: Bool) {
   var flow = Flow(Rules { ..usual, nagle })
   flow.write(350)
-  expect flow.send(0) == Burst { sent_at: 0, start: 0, end: 300, size: 100 }
+  expect flow.send(0) == Burst { sent_at: 0, start: 0, end: 300, segment_size: 100 }
   expect (flow.send(0) is none) == nagle
 }
 

@@ -86,7 +86,7 @@ pub spec fn delivers_once(frames: [Frame], sender: Side) -> Bool {
 pub spec fn unacked_short_segments(frames: [Frame], sender: Side, rules: Rules) -> Int {
   acked = progress_after(frames, frames.size, sender).acked
   sends_in(events_of(frames, sender))
-    .count(burst => burst.size < rules.segment_size and burst.end > acked)
+    .count(burst => burst.segment_size < rules.segment_size and burst.end > acked)
 }
 
 pub spec fn limits_short_segments(frames: [Frame], sender: Side, rules: Rules) -> Bool {

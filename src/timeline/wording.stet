@@ -17,7 +17,11 @@ internal fn event_text(event: Event) -> Text {
 }
 
 fn burst_text(burst: Burst) -> Text {
-  if burst.segments() == 1 { "{burst.size} B" } else { "{burst.segments()} x {burst.size} B" }
+  if burst.segments() == 1 {
+    "{burst.segment_size} B"
+  } else {
+    "{burst.segments()} x {burst.segment_size} B"
+  }
 }
 
 internal fn causes_text(stall: Stall) -> Text {
