@@ -30,11 +30,11 @@ expect_equal "$(tail -n 1 out)" 'Best: client-join,server-nodelay'
 expect_equal "$(tail -n 1 out)" 'No stalls in a run of 100002 ms.'
 
 # With `tail send`, only the client's small writes stall, so one fix is enough.
-{ echo 'tail send'; cat script; } > whole
-"$PROGRAM" whole > out
+{ echo 'tail send'; cat script; } > tail-send
+"$PROGRAM" tail-send > out
 expect_equal "$(grep -c '# STALL [0-9]*, 3 ms: client holds a small write' out)" 50000
 expect_equal "$(grep -c '# STALL' out)" 50000
-"$PROGRAM" --compare whole > out
+"$PROGRAM" --compare tail-send > out
 expect_equal "$(tail -n 1 out)" 'Best: client-join'
 
 # A comparison takes no longer for a huge write or wait.

@@ -8,11 +8,11 @@ part proofs/causes
 import script { NonNegative, Side }
 import simulator { Account, Frame, Run, follows, nothing_may_go }
 import simulator/event { has_send }
-import simulator/write { write_with, writes_are_apart }
+import simulator/write { is_large_write_spec, write_with, writes_are_apart }
 
 pub type Pattern =
-  | small_write    // it's shorter than a segment, though its start may have filled an earlier one
-  | leftover_tail  // it's a segment or more, and what didn't fit in full segments is held
+  | small_write  // it's shorter than a segment, though its start may have filled an earlier one
+  | large_write  // it's a segment or more, and its tail is held
 
 // The sender is stuck for the milliseconds `start..end`, which may be only part of its stall.
 pub data Cause {
@@ -38,16 +38,16 @@ pub spec fn are_in_order(stalls: [Stall]) -> Bool {
   }
 }
 
-// With `tail send`, the first held byte is from a write of a segment or more, so it doesn't wait
-// for the last segment to be acknowledged.
-spec fn holds_whole_write(account: Account, sent: Int) -> Bool {
-  account.rules.tail is :send and any write in account.writes {
-    write.start <= sent < write.end and write.end - write.start >= account.rules.segment_size
+// The first held byte, which is at the offset `sent`, is from a large write.
+spec fn holds_large_write(account: Account, sent: Int) -> Bool {
+  any write in account.writes {
+    write.start <= sent < write.end and is_large_write_spec(write, account.rules)
   }
 }
 
 // The sender has bytes that it may not send until its last segment is acknowledged. The receiver
-// has that segment, and may not send the acknowledgment yet.
+// has that segment, and may not send the acknowledgment yet. With `tail send`, a large write's tail
+// doesn't wait for that one.
 spec fn is_stuck_spec(run: Run, frame: Frame, sender: Side) -> Bool {
   account = run.account(sender)
   progress = frame.activity(sender).progress
@@ -55,7 +55,7 @@ spec fn is_stuck_spec(run: Run, frame: Frame, sender: Side) -> Bool {
     and progress.delivered == progress.sent
     and progress.ack_sent < progress.delivered
     and nothing_may_go(account.rules, progress, frame.end)
-    and not holds_whole_write(account, progress.sent)
+    and not (account.rules.tail is :send and holds_large_write(account, progress.sent))
 }
 
 // Either side is stuck, whatever other acknowledgments are sent.
@@ -68,14 +68,14 @@ spec fn sends_data(frame: Frame) -> Bool {
 }
 
 // In this frame the cause's sender is stuck, and the first byte that it holds is from the write on
-// that line. A write is small if it's shorter than a segment.
+// that line, which is large or small as the cause says.
 spec fn is_true_of(run: Run, frame: Frame, cause: Cause) -> Bool {
   progress = frame.activity(cause.sender).progress
   is_stuck_spec(run, frame, cause.sender) and any write in run.account(cause.sender).writes {
     write.line == cause.line
       and write.start <= progress.sent < write.end
-      and (cause.pattern is :small_write)
-        == (write.end - write.start < run.account(cause.sender).rules.segment_size)
+      and (cause.pattern is :large_write)
+        == is_large_write_spec(write, run.account(cause.sender).rules)
   }
 }
 
@@ -145,7 +145,7 @@ pub fn find_stalls(run: Run) -> List<Stall> {
   // Nobody who has `tail send` is told of a stall on a tail.
   claim every stall in result {
     every cause in stall.causes {
-      if cause.pattern is :leftover_tail { run.account(cause.sender).rules.tail is :hold }
+      if cause.pattern is :large_write { run.account(cause.sender).rules.tail is :hold }
     }
   }
 
@@ -226,12 +226,12 @@ fn is_stuck(run: Run, frame: Frame, sender: Side) -> Bool {
     return false
   }
 
-  // The tail of a write that goes out whole waits only for an earlier short segment. A full one has
+  // With `tail send`, a large write's tail waits only for an earlier short segment. A full one has
   // followed that, so its acknowledgment is on the wire, and isn't the one that the receiver holds.
   account = run.account(sender)
   if account.rules.tail is :hold { return true }
   write = write_with(account.writes, progress.sent)
-  not account.rules.sends_whole(write.end - write.start)
+  not account.rules.is_large_write(write.size())
 }
 
 // A stall's causes as of this frame, given those of its earlier frames.
@@ -257,10 +257,9 @@ fn carry_cause_forward(run: Run, frame: Frame, sender: Side, earlier: [Cause]) -
   account = run.account(sender)
   progress = frame.activity(sender).progress
   write = write_with(account.writes, progress.sent)
-  is_small = write.end - write.start < account.rules.segment_size
   Cause {
     sender,
-    pattern: if is_small { :small_write } else { :leftover_tail },
+    pattern: if account.rules.is_large_write(write.size()) { :large_write } else { :small_write },
     line: write.line,
     held_bytes: progress.held_bytes(),
     start: so_far?.start else frame.start,

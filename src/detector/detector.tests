@@ -14,7 +14,7 @@ test "a second small write stalls from the first one's arrival until the timer" 
 test "a large write's tail stalls after an odd number of segments" {
   cause = Cause {
     sender: :server,
-    pattern: :leftover_tail,
+    pattern: :large_write,
     line: 2,
     held_bytes: 20,
     start: 1,

@@ -6,23 +6,20 @@ import ./event {
   AckReason, Event, arrivals_in, explains_receiver, explains_sender, has_send, sends_in, writes_in,
 }
 import ./flow { Flow, Rules, TooLarge, sooner }
-import ./write { Write, are_end_to_end, end_of_writes, lines_and_sizes }
+import ./write { Write, are_end_to_end, end_of_writes, is_large_write_spec, lines_and_sizes }
 
-spec fn is_to_go_whole(write: Write, rules: Rules) -> Bool {
-  rules.tail is :send and write.end - write.start >= rules.segment_size
+// `end` is that of the last large write, or 0 if there's none.
+spec fn ends_last_large_write(end: Int, writes: [Write], rules: Rules) -> Bool {
+  (every write in writes {
+    if is_large_write_spec(write, rules) { write.end <= end }
+  })
+    and (end == 0 or any write in writes { is_large_write_spec(write, rules) and write.end == end })
 }
 
-// `end` is that of the last write that's to go out whole, or 0 if there's none.
-spec fn ends_last_whole_write(end: Int, writes: [Write], rules: Rules) -> Bool {
+// Every large write has all gone, unless a short segment is unacknowledged.
+spec fn has_sent_large_writes(flow: Flow, writes: [Write]) -> Bool {
   (every write in writes {
-    if is_to_go_whole(write, rules) { write.end <= end }
-  }) and (end == 0 or any write in writes { is_to_go_whole(write, rules) and write.end == end })
-}
-
-// A write that's to go out whole has all gone, unless a short segment is unacknowledged.
-spec fn has_sent_whole_writes(flow: Flow, writes: [Write]) -> Bool {
-  (every write in writes {
-    if is_to_go_whole(write, flow.rules) { write.end <= flow.progress.sent }
+    if is_large_write_spec(write, flow.rules) { write.end <= flow.progress.sent }
   })
     or any burst in flow.bursts {
       burst.segment_size < flow.rules.segment_size and burst.end > flow.progress.acked
@@ -68,7 +65,7 @@ internal spec fn Endpoint.agrees_with_flows(self, incoming: Flow) -> Bool {
   are_end_to_end(@writes)
     and end_of_writes(@writes, @writes.size) == @outgoing.progress.written
     and @outgoing.progress.written == bytes_to_write(@steps[..@steps_done])
-    and ends_last_whole_write(@outgoing.whole_write_end, @writes, @outgoing.rules)
+    and ends_last_large_write(@outgoing.large_write_end, @writes, @outgoing.rules)
     and @bytes_read <= incoming.progress.delivered
 }
 
@@ -98,7 +95,7 @@ spec fn is_receivers_change(events: [Event], before: Flow, after: Flow, now: Int
   after.rules == before.rules
     and explains_receiver(events, before.progress, after.progress, now)
     and after.bursts == before.bursts
-    and after.whole_write_end == before.whole_write_end
+    and after.large_write_end == before.large_write_end
     and after.arrived() == before.arrived() + arrivals_in(events)
     and after.progress.written == before.progress.written
     and after.progress.sent == before.progress.sent
@@ -146,8 +143,10 @@ internal fn Endpoint.act(edit self, edit incoming: Flow, now: NonNegative) -> Li
   }
 
   claim if succeeds and (old self).agrees_with_flows(old incoming) { @agrees_with_flows(incoming) }
-  claim if succeeds and (old self).agrees_with_flows(old incoming) {
-    has_sent_whole_writes(@outgoing, @writes)
+  claim if succeeds
+      and (old self).agrees_with_flows(old incoming)
+      and @outgoing.rules.tail is :send {
+    has_sent_large_writes(@outgoing, @writes)
   }
 
   var events = List<Event>()

@@ -28,8 +28,8 @@ pub fn Progress.holds_ack(self) -> Bool { @ack_sent < @delivered }
 pub fn Progress.has_data_in_flight(self) -> Bool { @delivered < @sent }
 pub fn Progress.has_ack_in_flight(self) -> Bool { @acked < @ack_sent }
 
-// Whether the tail of a write of that size may follow its full segments at once.
-pub fn Rules.sends_whole(self, bytes: Int) -> Bool { @tail is :send and bytes >= @segment_size }
+// A large write is one of a segment or more. What's left after its full segments is its tail.
+pub fn Rules.is_large_write(self, bytes: Int) -> Bool { bytes >= @segment_size }
 
 pub fn Rules.lets_ack_go(self, progress: Progress, now: NonNegative) -> Bool {
   progress.holds_ack() and now - progress.ack_held_since >= @ack_delay
@@ -71,7 +71,7 @@ pub type Flow {
   pub readonly progress: Progress = Progress {},
   internal readonly bursts: List<Burst> = [],  // all that were ever sent
   internal readonly bursts_arrived: Size = 0,
-  internal readonly whole_write_end: NonNegative = 0,    // of the latest that's to go out whole
+  internal readonly large_write_end: NonNegative = 0,    // of the latest that was written
   internal readonly short_segment_end: NonNegative = 0,  // of the latest that was sent
   acks: Deque<Ack> = Deque(),                            // those in flight
 }
@@ -110,7 +110,7 @@ pub type Flow {
   claim @short_segment_end == 0 or any burst in @bursts {
     burst.segment_size < @rules.segment_size and burst.end == @short_segment_end
   }
-  claim @whole_write_end <= @progress.written
+  claim @large_write_end <= @progress.written
 
 internal spec fn Flow.arrived(self) -> [Burst] { @bursts[..@bursts_arrived] }
 
@@ -125,7 +125,7 @@ pub fn Flow.write(edit self, bytes: Positive) fails TooLarge {
   claim if succeeds { @progress.written == old @progress.written + bytes }
 
   @progress.written = @progress.written.checked_add(bytes) else fail TooLarge {}
-  if @rules.sends_whole(bytes) { @whole_write_end = @progress.written }
+  if @rules.is_large_write(bytes) { @large_write_end = @progress.written }
 }
 
 // How many of the held bytes may go in the next burst.
@@ -135,18 +135,19 @@ internal fn Flow.sendable_bytes(self) -> Int {
 
   // By Nagle's rule, a short segment waits until all that was sent before it is acknowledged.
   if not @rules.nagle or @progress.acked == @progress.sent { return held }
+  if @rules.tail is :hold { return 0 }
 
-  // The tail of a write that goes out whole waits only for an earlier short segment, so that there
+  // With `tail send`, a large write's tail waits only for an earlier short segment, so that there
   // are never two in flight. Small writes behind it stay held.
-  if @progress.acked < @short_segment_end { 0 } else { max(@whole_write_end - @progress.sent, 0) }
+  if @progress.acked < @short_segment_end { 0 } else { max(@large_write_end - @progress.sent, 0) }
 }
 
 // Sends all the full segments that are held, or else a short one if it may go.
 pub fn Flow.send(edit self, now: NonNegative) -> Burst? {
   // Small writes are still held back. The only short segment that may leave while earlier data is
-  // unacknowledged is one that ends a write which goes out whole.
+  // unacknowledged is one that ends a large write, under `tail send`.
   claim if result is some(burst) and @rules.nagle and burst.segment_size < @rules.segment_size {
-    burst.start == @progress.acked or burst.end == @whole_write_end
+    burst.start == @progress.acked or (@rules.tail is :send and burst.end == @large_write_end)
   }
 
   bytes = @sendable_bytes()

@@ -312,10 +312,10 @@ pub fn run(script: Script) -> Run fails TooLarge {
   prove server.outgoing.progress.acked == server.outgoing.progress.sent
   proof record_ends(frames, :client, client.outgoing)
   proof record_ends(frames, :server, server.outgoing)
-  whole = Run { client: account(client, server), server: account(server, client), frames }
-  proof end_keeps_to_steps(whole, :client, client, server, script.client.steps)
-  proof end_keeps_to_steps(whole, :server, server, client, script.server.steps)
-  whole
+  finished = Run { client: account(client, server), server: account(server, client), frames }
+  proof end_keeps_to_steps(finished, :client, client, server, script.client.steps)
+  proof end_keeps_to_steps(finished, :server, server, client, script.server.steps)
+  finished
 }
 
 fn later(now: NonNegative, ms: NonNegative) -> NonNegative {

@@ -25,11 +25,11 @@ test "a second small write waits out the peer's acknowledgment delay" {
   expect sends(write_write_read, :client) == [(0, 100), (210, 50)]
   expect sends(write_write_read, :server) == [(215, 400)]
 
-  whole = run(parse(write_write_read))
-  expect whole.client.outcome == :finished(220) and whole.server.outcome == :finished(215)
+  finished = run(parse(write_write_read))
+  expect finished.client.outcome == :finished(220) and finished.server.outcome == :finished(215)
 
   // The run goes on until the client's own delayed acknowledgment arrives, at 425.
-  expect whole.length() == 426
+  expect finished.length() == 426
 }
 
 test "each side's options govern its own socket" {
@@ -54,37 +54,37 @@ test "writes that fill a segment release it" {
 }
 
 // When the client sends, and how much, if it makes these writes at once under `tail send`.
-fn whole_sends(sizes: [Int]) -> List<(Int, Int)> {
+fn sends_under_tail_send(sizes: [Int]) -> List<(Int, Int)> {
   writes = sizes.map(size => "client write {size}").join("\n")
   sends("segment 10\nlatency 5\ntail send\n{writes}", :client)
 }
 
 test "with tail send, a tail follows its full segments at once" {
-  expect whole_sends([35]) == [(0, 30), (0, 5)]
-  expect whole_sends([10, 11]) == [(0, 10), (0, 10), (0, 1)]
+  expect sends_under_tail_send([35]) == [(0, 30), (0, 5)]
+  expect sends_under_tail_send([10, 11]) == [(0, 10), (0, 10), (0, 1)]
 
   // The held bytes go first, so even a write of just one segment has a tail.
-  expect whole_sends([10, 3, 10]) == [(0, 10), (0, 10), (0, 3)]
+  expect sends_under_tail_send([10, 3, 10]) == [(0, 10), (0, 10), (0, 3)]
 }
 
 test "with tail send, a small write is still held, even if part of it fills a segment" {
-  expect whole_sends([10, 9]) == [(0, 10), (210, 9)]
-  expect whole_sends([20, 7, 7]) == [(0, 20), (0, 10), (210, 4)]
+  expect sends_under_tail_send([10, 9]) == [(0, 10), (210, 9)]
+  expect sends_under_tail_send([20, 7, 7]) == [(0, 20), (0, 10), (210, 4)]
 }
 
 test "with tail send, a tail waits for an earlier short segment, and for nothing else" {
-  expect whole_sends([15, 16]) == [(0, 10), (0, 5), (0, 10), (10, 6)]
+  expect sends_under_tail_send([15, 16]) == [(0, 10), (0, 5), (0, 10), (10, 6)]
 
   // The acknowledgment at 10 ms leaves out the last full segment.
-  expect whole_sends([3, 25]) == [(0, 3), (0, 20), (10, 5)]
+  expect sends_under_tail_send([3, 25]) == [(0, 3), (0, 20), (10, 5)]
 }
 
 test "a small write behind a waiting tail goes with it only if all is acknowledged" {
-  expect whole_sends([3, 15, 2]) == [(0, 3), (0, 10), (10, 7)]
-  expect whole_sends([3, 25, 2]) == [(0, 3), (0, 20), (10, 5), (20, 2)]
+  expect sends_under_tail_send([3, 15, 2]) == [(0, 3), (0, 10), (10, 7)]
+  expect sends_under_tail_send([3, 25, 2]) == [(0, 3), (0, 20), (10, 5), (20, 2)]
 
   // Here it fills the tail's segment, and the rest of it is no tail.
-  expect whole_sends([3, 15, 7]) == [(0, 3), (0, 10), (0, 10), (210, 2)]
+  expect sends_under_tail_send([3, 15, 7]) == [(0, 3), (0, 10), (0, 10), (210, 2)]
 }
 
 test "a read that nothing will satisfy ends the run" {

@@ -2,12 +2,23 @@
 pub module
 
 import script { NonNegative }
+import ./flow { Rules }
 
 // A write that the program made, which holds the bytes `start..end` of its stream.
 pub data Write { line: Int, start: NonNegative, end: NonNegative } where start < end
 
+pub fn Write.size(self) -> Int { @end - @start }
+
+// The claims have their own terms for a write's size and for a large write, so that a slip in
+// `Write.size` or `Rules.is_large_write` can't change the code and its claims together.
+spec fn size_spec(write: Write) -> Int { write.end - write.start }
+
+pub spec fn is_large_write_spec(write: Write, rules: Rules) -> Bool {
+  size_spec(write) >= rules.segment_size
+}
+
 pub spec fn lines_and_sizes(writes: [Write]) -> [(Int, Int)] {
-  writes.map(write => (write.line, write.end - write.start))
+  writes.map(write => (write.line, size_spec(write)))
 }
 
 // The offset that follows the first `count` writes.

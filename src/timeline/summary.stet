@@ -69,7 +69,7 @@ fn advice(pattern: Pattern) -> Str {
       A small write is held until the data before it is acknowledged. Send each
       message in one write, or turn nagle off for the sender (TCP_NODELAY).
       """
-    :leftover_tail => """
+    :large_write => """
       A tail is what's left of a write after its full segments, and is held until
       they're acknowledged. Turn nagle off for the sender (TCP_NODELAY).
       """

@@ -43,14 +43,14 @@ test "a stall of each kind" {
         2       44  200 ms  40 B  server holds the tail of a write (line 5)
 
     {advice(:small_write)}
-    {advice(:leftover_tail)}
+    {advice(:large_write)}
 
     """
 }
 
 test "advice is given only for the patterns that were found" {
   text = summary_for(["client write 1500"])
-  expect text.contains(advice(:leftover_tail)) and not text.contains(advice(:small_write))
+  expect text.contains(advice(:large_write)) and not text.contains(advice(:small_write))
 }
 
 test "a read that never ends is named" {
@@ -62,7 +62,7 @@ test "a message in many small writes gets the advice to send it in one" {
   // The second full segment takes 20 B of the last write. As one write, this doesn't stall.
   text = summary_for(List.filled(31, "client write 100"))
   expect text.contains("80 B  client holds a small write (line 31)")
-  expect text.contains(advice(:small_write)) and not text.contains(advice(:leftover_tail))
+  expect text.contains(advice(:small_write)) and not text.contains(advice(:large_write))
   expect summary_for(["client write 3100"]).contains("No stalls")
 }
 

@@ -31,7 +31,7 @@ internal fn causes_text(stall: Stall) -> Text {
 fn cause_text(cause: Cause, stall: Stall) -> Text {
   pattern = match cause.pattern {
     :small_write => "a small write"
-    :leftover_tail => "the tail of a write"
+    :large_write => "the tail of a write"
   }
 
   var text = "{cause.sender} holds {pattern} (line {cause.line})"

@@ -118,7 +118,7 @@ spec fn meets_cause_claims(run: Run, stall: Stall) -> Bool {
       has_right_time(run, stall.start, stall.end, cause)
         and has_right_amount(run, cause)
         and rules.nagle
-        and if cause.pattern is :leftover_tail { rules.tail is :hold }
+        and if cause.pattern is :large_write { rules.tail is :hold }
     })
     and every frame in run.frames {
       if frame.start < stall.end and stall.start < frame.end {
