@@ -46,72 +46,26 @@ pub fn run(script: Script) -> Run fails TooLarge {
   var frames = List<Frame>(), now: NonNegative = 0
   loop {
     decreases Int.max_value() - now
-    invariant client.outgoing.rules == rules_for(script, :client)
-    invariant server.outgoing.rules == rules_for(script, :server)
-    invariant if frames.size == 0 {
-      now == 0
-    } else {
-      frames[0].start == 0 and frames[frames.size - 1].end == now
-    }
 
-    invariant every i in 1..frames.size { frames[i].start == frames[i - 1].end }
-    invariant every i in 0..frames.size {
-      frames[i].end <= now and every j in i + 1..frames.size { frames[i].end <= frames[j].start }
-    }
+    // The frames so far are a true record of both ends, as proofs/record.stet spells out.
+    invariant are_frames_until(frames, now)
+    invariant is_on_course(script, frames, :client, client, server)
+    invariant is_on_course(script, frames, :server, server, client)
 
-    invariant every frame in frames {
-      nothing_may_go(client.outgoing.rules, frame.client.progress, frame.end)
-        and nothing_may_go(server.outgoing.rules, frame.server.progress, frame.end)
-    }
-
-    invariant every frame in frames {
-      frame.client.progress.written <= client.outgoing.progress.written
-        and frame.server.progress.written <= server.outgoing.progress.written
-    }
-
-    invariant every frame in frames { is_single_or_quiet(frame) }
-    invariant every frame in frames {
-      acks_with_data(frame, :client) and acks_with_data(frame, :server)
-    }
-
-    invariant is_record_of(frames, :client, client.outgoing)
-    invariant is_record_of(frames, :server, server.outgoing)
-    invariant identical(client.steps, script.client.steps)
-    invariant identical(server.steps, script.server.steps)
-    invariant client.agrees_with_flows(server.outgoing)
-      and server.agrees_with_flows(client.outgoing)
-    invariant lines_and_sizes(client.writes) == writes_in(events_of(frames, :client))
-    invariant lines_and_sizes(server.writes) == writes_in(events_of(frames, :server))
-
-    spec upstream = client.outgoing
-    spec downstream = server.outgoing
-
-    // The latency is at least a millisecond, so it doesn't matter which end goes first.
-    client_events = client.act(edit server.outgoing, now)
-    server_events = server.act(edit client.outgoing, now)
-    quiet_from = later(now, 1)
-    busy = Frame {
-      start: now,
-      end: quiet_from,
-      client: Activity { events: client_events, progress: client.outgoing.progress },
-      server: Activity { events: server_events, progress: server.outgoing.progress },
-    }
-
-    proof record_grows(frames, busy, :client, upstream, client.outgoing)
-    proof record_grows(frames, busy, :server, downstream, server.outgoing)
+    spec client_before = client
+    spec server_before = server
+    busy = play_millisecond(edit client, edit server, now)
+    quiet_from = busy.end
+    proof record_grows(frames, busy, :client, client_before.outgoing, client.outgoing)
+    proof record_grows(frames, busy, :server, server_before.outgoing, server.outgoing)
     frames.push(busy)
 
+    // Skip to the next millisecond in which something happens, if there is one.
     gap = sooner(client.time_to_next_event(now), server.time_to_next_event(now)) else break
     if gap < 1 { panic("an end left something undone that was due") }
     now = later(now, gap)
     if quiet_from < now {
-      quiet = Frame {
-        start: quiet_from,
-        end: now,
-        client: Activity { progress: client.outgoing.progress },
-        server: Activity { progress: server.outgoing.progress },
-      }
-
+      quiet = quiet_frame(client, server, quiet_from, now)
       proof record_grows(frames, quiet, :client, client.outgoing, client.outgoing)
       proof record_grows(frames, quiet, :server, server.outgoing, server.outgoing)
       frames.push(quiet)
@@ -121,12 +75,40 @@ pub fn run(script: Script) -> Run fails TooLarge {
   // With nothing left to acknowledge, anything that was still held would be allowed to go.
   prove client.outgoing.progress.acked == client.outgoing.progress.sent
   prove server.outgoing.progress.acked == server.outgoing.progress.sent
+  prove every frame in frames {
+    frame.client.progress.written <= client.outgoing.progress.written
+      and frame.server.progress.written <= server.outgoing.progress.written
+  }
+
   proof record_ends(frames, :client, client.outgoing)
   proof record_ends(frames, :server, server.outgoing)
   finished = Run { client: account(client, server), server: account(server, client), frames }
   proof end_keeps_to_steps(finished, :client, client, server, script.client.steps)
   proof end_keeps_to_steps(finished, :server, server, client, script.server.steps)
   finished
+}
+
+// The latency is at least a millisecond, so it doesn't matter which end goes first.
+fn play_millisecond(edit client: Endpoint, edit server: Endpoint, now: NonNegative) -> Frame {
+  client_events = client.act(edit server.outgoing, now)
+  server_events = server.act(edit client.outgoing, now)
+  Frame {
+    start: now,
+    end: later(now, 1),
+    client: Activity { events: client_events, progress: client.outgoing.progress },
+    server: Activity { events: server_events, progress: server.outgoing.progress },
+  }
+}
+
+fn quiet_frame(client: Endpoint, server: Endpoint, start: NonNegative, end: NonNegative) -> Frame {
+  require start < end
+
+  Frame {
+    start,
+    end,
+    client: Activity { progress: client.outgoing.progress },
+    server: Activity { progress: server.outgoing.progress },
+  }
 }
 
 fn rules_for(script: Script, sender: Side) -> Rules {

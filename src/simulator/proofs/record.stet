@@ -1,6 +1,43 @@
 // Why the frames that `run` records say what its flows did.
 part of simulator
 
+// Each millisecond before `now` is in exactly one frame, and each event in one millisecond.
+spec fn are_frames_until(frames: [Frame], now: Int) -> Bool {
+  (if frames.size == 0 {
+    now == 0
+  } else {
+    frames[0].start == 0 and frames[frames.size - 1].end == now
+  })
+    and (every i in 1..frames.size { frames[i].start == frames[i - 1].end })
+    and (every i in 0..frames.size {
+      frames[i].end <= now and every j in i + 1..frames.size { frames[i].end <= frames[j].start }
+    })
+    and every frame in frames { is_single_or_quiet(frame) }
+}
+
+// The side's end has the script's settings and steps, the frames record all that it has done, and
+// it has kept the rules in each of them.
+spec fn is_on_course(
+  script: Script,
+  frames: [Frame],
+  side: Side,
+  end: Endpoint,
+  peer: Endpoint,
+) -> Bool {
+  end.outgoing.rules == rules_for(script, side)
+    and identical(end.steps, script.plan(side).steps)
+    and end.agrees_with_flows(peer.outgoing)
+    and is_record_of(frames, side, end.outgoing)
+    and lines_and_sizes(end.writes) == writes_in(events_of(frames, side))
+    and (every frame in frames {
+      nothing_may_go(end.outgoing.rules, frame.activity(side).progress, frame.end)
+    })
+    and (every frame in frames {
+      frame.activity(side).progress.written <= end.outgoing.progress.written
+    })
+    and every frame in frames { acks_with_data(frame, side) }
+}
+
 // The frames have all that has happened to the sender's flow so far.
 spec fn is_record_of(frames: [Frame], sender: Side, flow: Flow) -> Bool {
   opaque
