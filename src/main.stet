@@ -13,6 +13,7 @@ import timeline
 import comparison/report
 import comparison/trial { TooManySegments }
 import script/fix { Fix, JoinTooLarge }
+import script/fix_list
 import simulator/flow { TooLarge }
 import ./pager
 
@@ -37,28 +38,21 @@ Options is cli.Cli {
 data BadOption { message: Text }
 
 fn Options.fixes(self) -> List<Fix> fails BadOption {
-  @fix_lists.flat_map(list => list.split(',').filter_map(fix_named))
+  @fix_lists.flat_map(list => fix_list.parse(list)) catch bad_name {
+    known = fix_list.known_names().join(", ")
+    message = match bad_name {
+      :empty => "--fix has an empty name in its list"
+      :unknown(name) => "unknown fix \"{name}\": expected one of {known}"
+    }
+
+    fail BadOption { message }
+  }
 }
 
 fn Options.side(self) -> Side? fails BadOption {
   name = try @side_name
   Side.from_name(name)
     else fail BadOption { message: "unknown side \"{name}\": expected client or server" }
-}
-
-// A comparison's best may be "none", so that's taken too, and names no fix.
-fn fix_named(name: Str) -> Fix? fails BadOption {
-  if name == "none" { return none }
-  if name.is_empty() {
-    fail BadOption { message: "--fix has an empty name in its list" }
-  }
-
-  found = Fix.all.first_where(one => one.label == name) else {
-    known = Fix.all.map(one => one.label).join(", ")
-    fail BadOption { message: "unknown fix \"{name}\": expected one of {known}, none" }
-  }
-
-  found
 }
 
 // Prints the message on standard error, with any control characters escaped, and returns the code.

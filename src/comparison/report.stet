@@ -2,8 +2,8 @@
 pub module
 
 import unicode
+import script/fix_list
 import ./comparison { Comparison }
-import ./trial { Trial }
 
 pub fn text(comparison: Comparison) -> Text {
   as_written = comparison.rows[0].figures
@@ -11,7 +11,7 @@ pub fn text(comparison: Comparison) -> Text {
   for trial in comparison.rows {
     figures = trial.figures
     rows.push([
-      name(trial),
+      fix_list.text(trial.fixes),
       "{figures.stalls}",
       "{figures.stalled} ms",
       "{figures.done} ms",
@@ -21,7 +21,7 @@ pub fn text(comparison: Comparison) -> Text {
   }
 
   columns = unicode.format_table(rows, [:left, :right, :right, :right, :right, :right])
-  "{columns}\n{quickest_line(comparison)}Best: {name(comparison.best)}\n"
+  "{columns}\n{quickest_line(comparison)}Best: {fix_list.text(comparison.best.fixes)}\n"
 }
 
 // This is empty unless a row is done sooner than the best. A tie goes to the earlier row.
@@ -29,13 +29,8 @@ fn quickest_line(comparison: Comparison) -> Text {
   quickest = comparison.rows.min_by(trial => trial.figures.done) else panic("a table has no rows")
   sooner = comparison.best.figures.done - quickest.figures.done
   if sooner > 0 {
-    "Quickest: {name(quickest)}, {sooner} ms sooner than the best\n"
+    "Quickest: {fix_list.text(quickest.fixes)}, {sooner} ms sooner than the best\n"
   } else {
     ""
   }
-}
-
-// A pair is named as `--fix` takes it.
-fn name(trial: Trial) -> Text {
-  if trial.fixes.is_empty() { "none" } else { trial.fixes.map(fix => fix.label).join(",") }
 }
