@@ -93,7 +93,8 @@ fn show_timeline(take parsed: Script, fixes: [Fix]) -> u8 {
     return report_error(3, "couldn't show the timeline: {e}")
   }
 
-  _ = run.finished_at()  // This fails if a read never ends.
+  // A run that can't finish still gets its timeline, which shows how far it got.
+  if run.ending() is :endless_read(read) { fail read }
   0
 }
 

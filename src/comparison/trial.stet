@@ -66,7 +66,11 @@ fn figures_of(run: Run) -> Figures {
         + segment_count(events_of(run.frames, :server))
   }
 
-  done = max(run.finished_at(), last_arrival(run))
+  done = match run.ending() {
+    :finished(at) => max(at, last_arrival(run))
+    :endless_read(read) => fail read
+  }
+
   stalls = find_stalls(run)
   Figures {
     stalls: stalls.size,

@@ -145,14 +145,14 @@ pub fn Run.length(self) -> NonNegative { @last_frame().end }
 // The side is left waiting at the read on that line.
 pub data EndlessRead { side: Side, line: Int }
 
-// When the later side took its last step. If neither ever does, the failure names the client.
-pub fn Run.finished_at(self) -> NonNegative fails EndlessRead {
-  max(@side_finished_at(:client), @side_finished_at(:server))
-}
+pub type Ending =
+  | finished(at: NonNegative)  // when the later side took its last step
+  | endless_read(EndlessRead)  // the client's, if both sides have one
 
-fn Run.side_finished_at(self, side: Side) -> NonNegative fails EndlessRead {
-  match @account(side).outcome {
-    :finished(at) => at
-    :still_reading(line, _) => fail EndlessRead { side, line }
+pub fn Run.ending(self) -> Ending {
+  match (@client.outcome, @server.outcome) {
+    (:finished(client_at), :finished(server_at)) => :finished(max(client_at, server_at))
+    (:still_reading(line, _), _) => :endless_read(EndlessRead { side: :client, line })
+    (_, :still_reading(line, _)) => :endless_read(EndlessRead { side: :server, line })
   }
 }
