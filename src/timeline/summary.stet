@@ -10,20 +10,9 @@ internal fn summary(run: Run, stalls: [Stall]) -> Text {
   for side in Side.all { text.add("{side_line(run, side)}\n") }
   text.add("{total_line(run, stalls)}\n")
   if stalls.is_empty() {
-    for side in Side.all {
-      ms = time_holding(run, side)
-      if ms > 0 {
-        text.add("The {side} held bytes for {ms} ms, waiting on the wire. Try nagle off.\n")
-      }
-    }
-
-    return text
-  }
-
-  text.add("\n{stall_table(stalls)}\n")
-  for pattern in Pattern.all {
-    is_found = stalls.any(stall => stall.causes.any(cause => cause.pattern == pattern))
-    if is_found { text.add("{advice(pattern)}\n") }
+    text.add(held_lines(run))
+  } else {
+    text.add("\n{stall_table(stalls)}\n{advice_lines(stalls)}")
   }
 
   text
@@ -46,6 +35,19 @@ fn total_line(run: Run, stalls: [Stall]) -> Text {
   "{stalls.size.with_noun("stall")} took {stalled} ms of the run's {run.length()} ms ({percent}%)."
 }
 
+// A pause that's no stall can still be long, so each side that held bytes gets a line.
+fn held_lines(run: Run) -> Text {
+  var text = ""
+  for side in Side.all {
+    ms = time_holding(run, side)
+    if ms > 0 {
+      text.add("The {side} held bytes for {ms} ms, waiting on the wire. Try nagle off.\n")
+    }
+  }
+
+  text
+}
+
 // How many milliseconds end with the side holding bytes.
 fn time_holding(run: Run, side: Side) -> Int {
   run.frames.sum(frame => {
@@ -61,6 +63,17 @@ fn stall_table(stalls: [Stall]) -> Text {
   }
 
   unicode.format_table(rows, [:right, :right, :right, :right, :left])
+}
+
+// The advice for each pattern that caused a stall.
+fn advice_lines(stalls: [Stall]) -> Text {
+  var text = ""
+  for pattern in Pattern.all {
+    is_found = stalls.any(stall => stall.causes.any(cause => cause.pattern == pattern))
+    if is_found { text.add("{advice(pattern)}\n") }
+  }
+
+  text
 }
 
 fn advice(pattern: Pattern) -> Str {
