@@ -68,6 +68,8 @@ pub fn compare(script: Script, side: Side? = none) -> Comparison
 
   listed = Fix.all.filter(fix => (side is none or side == fix.side) and fix.changes(script))
   var rows = try_each(script, [List<Fix>()] + listed.map(fix => List.filled(1, fix)))
+  prove identical(listed, offered)
+  prove every at, fix in offered { rows[at + 1] == try_fixes(script, [fix]) }
   if best_of(rows) is some(best) { return Comparison { rows, best } }
 
   // Two fixes are always enough, even of one side. Its nodelay ends the stalls of what it sends,
@@ -75,7 +77,6 @@ pub fn compare(script: Script, side: Side? = none) -> Comparison
   pairs = pairs_of(listed)
   trials = try_each(script, pairs)
   best = best_of(trials) else panic("no pair of fixes ends the stalls")
-  prove identical(listed, offered)
   prove every at, pair in pairs { trials[at] == try_fixes(script, pair) }
   prove every pair in pairs { is_no_worse(best, try_fixes(script, pair)) }
   prove every i in 0..offered.size {
