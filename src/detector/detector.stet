@@ -1,6 +1,5 @@
-// Finds the stalls in a run, and the write that's stuck in each. A side is stuck, and a frame is
-// stalled if either side is. `is_stuck_spec` and `is_stalled_spec` define those words for the
-// claims, and `is_stuck` and `is_stalled` are proved to agree with them.
+// Finds the stalls in a run, and the write that's stuck in each. `is_stuck` is about one side, and
+// `is_stalled` about either. Each is proved to agree with the spec function that has its name.
 pub module
 
 part proofs/causes
