@@ -37,16 +37,17 @@
 - When a tail that waited under `tail send` is released, small writes that queued behind it go with
   it only if all earlier data is acknowledged. If they fill its segment before then, that goes at
   once, like any full one.
-- A second segment of any size draws an acknowledgment.
 - A run lasts until its last acknowledgment arrives, which may be well after both sides finish. Its
   length counts its rows, including the one for 0 ms, so a script with no steps lasts 1 ms. The
   summary's percentage is of that length.
 
-### Causes
-- A cause names the write with the first held byte. That's "a small write" if it's shorter than a
-  segment, even if part of it has gone, so only a large write has a "tail".
+### Causes and errors
+- A cause names the write with the first held byte. A small write is called that even if part of it
+  has gone, so only a large write has a "tail".
 - The summary's `held` is the amount in the cause's last millisecond, and includes later writes that
   queued behind it.
+- If both sides wait for bytes that never come, the error names the client's read, and the summary
+  has both.
 
 ### Options
 - If `--fix` is given twice, both lists count. If `--side` is, the later one wins.
@@ -54,12 +55,3 @@
 - `--compare` tries the script as written first, so a read that never ends is reported before any
   fix is tried. It tries pairs only if every row so far has a stall, and then tries them all. A run
   or a figure that's too large exits with 2 even if its pair wouldn't have been shown.
-
-### Errors
-- If both sides wait for bytes that never come, the error names the client's read, and the summary
-  has both.
-- A number, a side's total bytes, the run's length, a joined write and a comparison's count of
-  segments each have to fit in 63 bits, or the program exits with 2.
-- `--fix` is refused with `--compare`, even if its list is just `none`.
-- A table whose reader has gone away can't be written, so that exits with 3. A timeline's exits
-  with 141.
