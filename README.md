@@ -105,7 +105,7 @@ segment, right behind the full ones. Bytes that were already held go first, and 
 segment. Small writes are still held back, even if part of one has filled a segment, so their stalls
 still show. With `nagle off`, the setting makes no difference.
 
-There's one exception, since a sender with `nagle on` never has two short segments unacknowledged.
+`tail send` has one exception, since with `nagle on` two short segments are never unacknowledged.
 If an earlier one still is, as with two writes of 2000 B in a row, the tail waits for that
 acknowledgment. The write's full segments draw it, so the wait is at most a round trip, and isn't a
 stall.
@@ -203,7 +203,7 @@ or reordered, and there's no limit on bandwidth or window size.
 
 ## What's proved, and what's only tested
 In short, it's proved that the simulation delivers every byte once and in order, that the stalls it
-reports are just the times when a side is stuck, and that the best fix leaves no stall. It's only
+finds are just the times when a side is stuck, and that the best fix leaves no stall. It's only
 tested that a script is read correctly, that each thing in a run happens at the right time, and that
 the answers are put into the right words. Nothing is compared with a real TCP stack.
 
